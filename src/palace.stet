@@ -1,0 +1,28 @@
+// A puzzle that's fit to be played. Only this module can make one.
+import ./etiquette { Exchange, fits }
+import ./puzzle { Puzzle, Step, wins }
+import ./solver
+
+pub type Palace { pub readonly puzzle: Puzzle, pub readonly solution: List<Step> }
+  // Every palace has a solution within its room limits.
+  claim fits(@puzzle.start, @puzzle.limits) and wins(@puzzle, @puzzle.start, @solution)
+  // Etiquette fixes the reply: the same gifts never have two entries in the book.
+  claim has_fixed_replies(@puzzle.book)
+
+pub type Flaw = ambiguous_book | overfull | unsolvable
+
+pub fn Palace.new(puzzle: Puzzle) -> Palace {
+  claim if succeeds { result.puzzle == puzzle }
+
+  if not has_fixed_replies(puzzle.book) { fail Flaw.ambiguous_book }
+  if not puzzle.limits.can_hold(puzzle.start) { fail Flaw.overfull }
+  solution = solver.shortest_route(puzzle, puzzle.start) else fail Flaw.unsolvable
+  if not puzzle.is_solved_by(solution) { panic("the solver's route doesn't win") }
+  Palace { puzzle, solution }
+}
+
+fn has_fixed_replies(book: [Exchange]) -> Bool {
+  every i in 0..book.size {
+    every j in 0..i { book[i].sent != book[j].sent }
+  }
+}
