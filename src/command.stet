@@ -1,0 +1,61 @@
+// Reads what the player types.
+import ./english
+import ./gifts { Gift, Hoard }
+
+pub type Command =
+  | send_number(Int)  // This is the number that's printed in the book, and may not be there at all.
+  | send_gifts(Hoard)
+  | undo
+  | restart
+  | nudge
+  | look
+  | help
+  | quit
+
+pub type Mistake = not_understood | too_many(Gift)
+
+const separators = ascii_set(" \t,+")
+
+pub fn parse(line: Str) -> Command {
+  lowered = line.lower_ascii()
+  words = lowered.split_in(separators).filter(word => not word.is_empty())
+  match words {
+    [] | ["look" | "l"] => :look
+    ["undo" | "u"] => :undo
+    ["restart"] => :restart
+    ["nudge"] => :nudge
+    ["help" | "?"] => :help
+    ["quit" | "q" | "exit"] => :quit
+    ["send", ..] => parse_sending(words[1..])
+    else => parse_sending(words)
+  }
+}
+
+fn parse_sending(words: [Str]) -> Command {
+  if words is [word] and word.to_int() is some(number) { return :send_number(number) }
+
+  var sent = Hoard {}, rest = words
+  while not rest.is_empty() {
+    if rest[0] == "and" { rest = rest[1..] }
+    count = rest.first().map(word => parse_count(word)) else fail Mistake.not_understood
+    if count is not none { rest = rest[1..] }
+    gift = parse_gift(rest.first() else fail Mistake.not_understood)
+    rest = rest[1..]
+
+    edit total = sent.counts[Int(gift)]
+    total = u8.of(i128(total) + (count else 1)) else fail Mistake.too_many(gift)
+  }
+
+  if sent.size() == 0 { fail Mistake.not_understood }
+  :send_gifts(sent)
+}
+
+fn parse_count(word: Str) -> Size? {
+  if word is "a" | "an" | "the" { return 1 }
+  Size.of(try (word.to_int() else english.number_words.find(word)))
+}
+
+fn parse_gift(word: Str) -> Gift {
+  Gift.all.first_where(gift => word == gift.name or word == gift.plural)
+    else fail Mistake.not_understood
+}

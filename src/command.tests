@@ -1,0 +1,32 @@
+test "case and spacing don't matter" {
+  expect parse("  UnDo\t") == :undo and parse("") == :look and parse("Send  3") == :send_number(3)
+}
+
+test "gifts can be named in several ways" {
+  line = each(
+    "send two peacocks and a giraffe",
+    "1 giraffe + 2 peacocks",
+    "peacock, peacock, and the giraffe",
+  )
+  expect parse(line) == :send_gifts(Hoard.of([:peacock, :peacock, :giraffe]))
+}
+
+test "a line that's only partly understood sends nothing" {
+  line =
+    each("send", "1 2", "two", "harp and", "a harp and a llama", "-1 harp", "0 harps", "undo 2")
+  expect parse(line) fails :not_understood
+}
+
+test "a huge count doesn't wrap around" {
+  expect parse(each("258 peacocks", "255 peacocks and 3 peacocks")) fails :too_many(:peacock)
+}
+
+test "the game's own wording reads back" (sent: Hoard) {
+  if sent.size() > 0 {
+    expect parse("send {english.hoard(sent)}") == :send_gifts(sent)
+  }
+}
+
+test "no line causes a panic" (line: Text) {
+  _ = parse(line) catch _mistake { return }
+}
