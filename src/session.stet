@@ -1,0 +1,143 @@
+// The conversation with the player: a line comes in, and lines go out.
+import ./board
+import ./campaign
+import ./command { Command }
+import ./english { paragraph }
+import ./etiquette { Refusal }
+import ./game { Game }
+import ./puzzle { Entry }
+
+const introduction = """
+  You and Queen Berengaria have been outdoing each other for years, and your palaces are full.
+  Nothing may be thrown away. But the Book of Etiquette fixes exactly what she must send back for
+  each present, so choose well, and you can end with the one thing you actually want.
+  """
+
+const help = """
+  2, or send two peacocks   make an exchange, by its number or by its gifts
+  undo, restart             take back one exchange, or all of them
+  nudge                     be told the next move
+  look, help, quit          see the palace, see this list, or leave
+  What you send leaves before the reply arrives. No room may overflow.
+  """
+
+pub type Session { title: Text, story: Text, game: Game, pub readonly is_over: Bool = false }
+
+pub fn Session.new() -> Session {
+  chapter = campaign.first()
+  Session { title: chapter.title, story: chapter.story, game: Game(chapter.palace) }
+}
+
+pub fn Session.greeting(self) -> List<Text> {
+  var lines: List<Text> = ["KINDLY ACCEPT THIS GIRAFFE", ""]
+  lines + paragraph(introduction.replace("\n", " ")) + ["", help, ""] + @arrival()
+}
+
+pub fn Session.respond(edit self, line: Str) -> List<Text> {
+  order = command.parse(line) catch mistake {
+    return match mistake {
+      :not_understood => ["The footman looks blank. Type an exchange's number, or help."]
+      :too_many(gift) => ["The Book has no entry for so many {gift.plural}."]
+    }
+  }
+
+  @obey(order)
+}
+
+fn Session.obey(edit self, order: Command) -> List<Text> {
+  book = @game.puzzle().book
+  match order {
+    :send_number(number) if 1 <= number <= book.size => @send(number - 1)
+    :send_number(_) => ["The Book's exchanges are numbered 1 to {book.size}."]
+    :send_gifts(sent) => match book.find_where(exchange => exchange.sent == sent) {
+      some(entry) => @send(entry)
+      none => paragraph("The Book has no entry for {english.hoard(sent)}. It simply isn't done.")
+    }
+    :undo => match @game.undo() {
+      some(entry) => @with_board("Exchange {entry + 1} is agreed never to have happened.")
+      none => ["There's nothing to undo."]
+    }
+    :restart => {
+      @game.restart()
+      @with_board("Everything is carried back to where it began.")
+    }
+    :nudge => @nudge()
+    :look => @look()
+    :help => [help]
+    :quit => {
+      @is_over = true
+      ["You draw the curtains and pretend to be out."]
+    }
+  }
+}
+
+fn Session.send(edit self, entry: Entry) -> List<Text> {
+  if @game.is_won() {
+    return ["You have what you wanted. Don't start her off again."]
+  }
+
+  @game.send(entry) catch refusal { return paragraph(@explain(entry, refusal)) }
+  exchange = @game.puzzle().book[entry]
+  @with_board(
+    "You send {english.hoard(exchange.sent)}, and receive {english.hoard(exchange.reply)}."
+  )
+}
+
+fn Session.explain(self, entry: Entry, refusal: Refusal) -> Text {
+  exchange = @game.puzzle().book[entry]
+  reason = match refusal {
+    :not_owned(gift) => {
+      needed = english.amount(gift, exchange.sent.count(gift))
+      "That takes {needed}, and you have {english.amount(gift, @game.hoard().count(gift))}."
+    }
+    :overflows(room) => {
+      load = exchange.load_after(@game.hoard(), room)
+      "Her reply would make {load} gifts in the {room.title}, which holds "
+        + "{@game.puzzle().limits.limit(room)}."
+    }
+  }
+
+  "{reason} Nothing is sent."
+}
+
+fn Session.nudge(self) -> List<Text> {
+  paragraph(match @game.nudge() {
+    some(:send(entry, remaining)) =>
+      "The chamberlain coughs: \"Exchange {entry + 1}, ma'am.\" You can finish in {remaining}."
+    some(:undo(count)) => "The chamberlain sighs: \"It can't be done from here, ma'am.\" Undo {count.with_noun("exchange")}."
+    none => "The chamberlain has nothing to add. You've won."
+  })
+}
+
+fn Session.arrival(self) -> List<Text> {
+  var lines: List<Text> = ["== {@title} =="]
+  lines + @with_board(@story)
+}
+
+fn Session.with_board(self, news: Str) -> List<Text> { paragraph(news) + [""] + @look() }
+
+fn Session.look(self) -> List<Text> {
+  if @game.is_won() { return @victory() }
+
+  var lines = board.draw(@game)
+  if @game.puzzle().steps_from(@game.hoard()).is_empty() {
+    lines.push("There's nothing left that you can send. Type undo or restart.")
+  }
+
+  lines
+}
+
+fn Session.victory(self) -> List<Text> {
+  taken = @game.history.size
+  fewest = @game.palace.solution.size
+  verdict = if taken == fewest {
+    "It can't be done in fewer."
+  } else {
+    "It can be done in {fewest}."
+  }
+
+  [
+    "*** One {@game.puzzle().wanted.name}, and not another thing in the palace. ***",
+    "You won in {taken.with_noun("exchange")}. {verdict}",
+  ]
+}

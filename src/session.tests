@@ -1,0 +1,30 @@
+// Plays these lines in a new session, and returns the answer to the last, without its line breaks.
+fn last_answer(lines: [Str]) -> Text {
+  var session = Session(), answer = List<Text>()
+  for line in lines { answer = session.respond(line) }
+  answer.join(" ")
+}
+
+test "an exchange says what left and what came back" {
+  expect last_answer(["1", "a giraffe and a fountain"])
+    .starts_with("You send a giraffe and a fountain, and receive three harps.")
+}
+
+test "a refusal gives its reason" {
+  expect last_answer(["1", "1"])
+    == "That takes two peacocks, and you have a peacock. Nothing is sent."
+  expect last_answer(["three peacocks"])
+    == "The Book has no entry for three peacocks. It simply isn't done."
+  expect last_answer([each("0", "6", "-1")]) == "The Book's exchanges are numbered 1 to 5."
+}
+
+test "a dead end is pointed out, and undo leads out of it" {
+  expect last_answer(["5", "1"]).ends_with("Type undo or restart.")
+  expect last_answer(["5", "1", "nudge"]).ends_with("Undo 2 exchanges.")
+  expect last_answer(["5", "1", "undo", "undo", "look"]) == last_answer(["look"])
+  expect last_answer(["5", "1", "restart", "undo"]) == "There's nothing to undo."
+}
+
+test "nothing more is sent after a win" {
+  expect last_answer(["1", "2", "3", "1", "4", "1"]).starts_with("You have what you wanted.")
+}
