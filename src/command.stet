@@ -7,6 +7,7 @@ pub type Command =
   | send_gifts(Hoard)
   | undo
   | restart
+  | hint
   | nudge
   | look
   | help
@@ -23,6 +24,7 @@ pub fn parse(line: Str) -> Command {
     [] | ["look" | "l"] => :look
     ["undo" | "u"] => :undo
     ["restart"] => :restart
+    ["hint" | "h"] => :hint
     ["nudge"] => :nudge
     ["help" | "?"] => :help
     ["quit" | "q" | "exit"] => :quit

@@ -1,10 +1,4 @@
-import ./samples { small_puzzle }
-
-fn weighing(terms: [(Gift, i8)], scale: Scale) -> Quantity {
-  var quantity = Quantity { weights: [0; 12], scale }
-  for (gift, weight) in terms { quantity.weights[Int(gift)] = weight }
-  quantity
-}
+import ./samples { small_puzzle, weighing }
 
 test "a quantity that one exchange changes is a hint" {
   puzzle = small_puzzle()

@@ -2,9 +2,16 @@
 import ./etiquette { Exchange, Limits }
 import ./gifts { Gift, Hoard }
 import ./puzzle { Puzzle }
+import ./quantity { Quantity, Scale }
 
 pub fn exchange(sent: [Gift], reply: [Gift]) -> Exchange {
   Exchange { sent: Hoard.of(sent), reply: Hoard.of(reply) }
+}
+
+pub fn weighing(terms: [(Gift, i8)], scale: Scale) -> Quantity {
+  var quantity = Quantity { weights: [0; 12], scale }
+  for (gift, weight) in terms { quantity.weights[Int(gift)] = weight }
+  quantity
 }
 
 // The one way to win is entries 0, 1 and 2. Entry 3 is a dead end.

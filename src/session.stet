@@ -5,6 +5,9 @@ import ./command { Command }
 import ./english { paragraph }
 import ./etiquette { Refusal }
 import ./game { Game }
+import ./hint { Hint, is_true }
+import ./hint_search
+import ./hint_text
 import ./puzzle { Entry }
 
 const introduction = """
@@ -16,12 +19,21 @@ const introduction = """
 const help = """
   2, or send two peacocks   make an exchange, by its number or by its gifts
   undo, restart             take back one exchange, or all of them
+  hint                      learn a hidden quantity that most exchanges keep
   nudge                     be told the next move
   look, help, quit          see the palace, see this list, or leave
   What you send leaves before the reply arrives. No room may overflow.
   """
 
-pub type Session { title: Text, story: Text, game: Game, pub readonly is_over: Bool = false }
+pub type Session {
+  title: Text,
+  story: Text,
+  game: Game,
+  hints: List<Hint> = [],  // These are the ones that have been revealed.
+  pub readonly is_over: Bool = false,
+}
+  // Every hint on show is true of the palace that's being played.
+  claim every shown in @hints { is_true(shown, @game.palace.puzzle.book) }
 
 pub fn Session.new() -> Session {
   chapter = campaign.first()
@@ -61,6 +73,7 @@ fn Session.obey(edit self, order: Command) -> List<Text> {
       @game.restart()
       @with_board("Everything is carried back to where it began.")
     }
+    :hint => @reveal_hint()
     :nudge => @nudge()
     :look => @look()
     :help => [help]
@@ -100,6 +113,17 @@ fn Session.explain(self, entry: Entry, refusal: Refusal) -> Text {
   "{reason} Nothing is sent."
 }
 
+fn Session.reveal_hint(edit self) -> List<Text> {
+  puzzle = @game.puzzle()
+  hints = hint_search.hints_for(puzzle)
+  next = hints.get(@hints.size)
+    else return ["The Royal Mathematician has no more to tell. Type nudge for the next move."]
+  @hints.push(next)
+
+  var lines: List<Text> = ["The Royal Mathematician whispers (hint {@hints.size} of {hints.size}):"]
+  lines + paragraph(hint_text.explanation(next, puzzle, @game.hoard()))
+}
+
 fn Session.nudge(self) -> List<Text> {
   paragraph(match @game.nudge() {
     some(:send(entry, remaining)) =>
@@ -120,6 +144,10 @@ fn Session.look(self) -> List<Text> {
   if @game.is_won() { return @victory() }
 
   var lines = board.draw(@game)
+  for shown in @hints {
+    lines += paragraph("Hint: {hint_text.reminder(shown, @game.puzzle(), @game.hoard())}")
+  }
+
   if @game.puzzle().steps_from(@game.hoard()).is_empty() {
     lines.push("There's nothing left that you can send. Type undo or restart.")
   }

@@ -28,3 +28,12 @@ test "a dead end is pointed out, and undo leads out of it" {
 test "nothing more is sent after a win" {
   expect last_answer(["1", "2", "3", "1", "4", "1"]).starts_with("You have what you wanted.")
 }
+
+test "a revealed hint stays on the board, and keeps up with the game" {
+  expect last_answer(["hint"]).contains("never change")
+  expect not last_answer(["look"]).contains("Hint:")
+  expect last_answer(["hint", "look"]).contains("Hint:")
+  expect last_answer(["hint", "1", "2"]).cut_text("Hint:").1
+    != last_answer(["hint", "look"]).cut_text("Hint:").1
+  expect last_answer(["hint", "hint", "hint", "hint"]).contains("no more to tell")
+}
