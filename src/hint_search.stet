@@ -24,7 +24,7 @@ pub fn hints_for(puzzle: Puzzle) -> List<Hint> {
         if not reads_well(quantity) { continue }
         found = Hint.of(quantity, puzzle.book) else continue
         if hints.any(other => other.changer == found.changer) { continue }
-        if is_obvious(found.changer, puzzle.book) { continue }
+        if is_obvious(found.changer, puzzle.book) or is_vague(found, puzzle) { continue }
 
         hints.push(found)
         if hints.size == most_hints { return hints }
@@ -56,6 +56,13 @@ fn reads_well(quantity: Quantity) -> Bool {
     :twos => quantity.weights.all(weight => 0 <= weight <= 1)
     :threes => quantity.weights.all(weight => -1 <= weight <= 1)
   }
+}
+
+// "An even number of times, or never" doesn't help anyone to begin.
+fn is_vague(found: Hint, puzzle: Puzzle) -> Bool {
+  proved require is_true(found, puzzle.book)
+
+  found.quantity.scale != :exact and found.uses_needed(puzzle, puzzle.start) == 0
 }
 
 // If no other exchange changes the count of some gift, anyone can see how often to make this one.

@@ -14,6 +14,12 @@ test "the simplest quantity that isn't obvious comes first" {
   expect Gift.all.map(gift => first.quantity.weight(gift)) == [0, 0, 0, 1, -1, 0, 0, 0, 0, 0, 0, 0]
 }
 
+test "a remainder that's already right gives way to an exact count" {
+  puzzle = Puzzle { ..small_puzzle(), start: Hoard.of([:harp, :harp, :harp]) }
+  first = hints_for(puzzle)[0]
+  expect first.changer == 1 and first.quantity.scale == :exact
+}
+
 test "hints agree with what the solver does" (book: List<(Trio, Trio)>, start: Trio) {
   puzzle = tiny_puzzle(book.first_items(4), start)
   route = solver.shortest_route(puzzle, puzzle.start) else return
