@@ -1,32 +1,44 @@
-// The palaces, in the order that they're played.
-import ./etiquette { Exchange, Limits }
-import ./gifts { Gift, Hoard }
+// Gives every palace a number. The first few are the tales, and the rest are invented on demand.
+import random
+import ./generator { Recipe }
 import ./palace { Palace }
-import ./puzzle { Puzzle }
+import ./tales
 
-pub data Chapter { title: Text, story: Text, palace: Palace }
+pub type Number = Int where it >= 1, "must be 1 or more"
 
-pub fn first() -> Chapter {
-  puzzle = Puzzle {
-    limits: Limits.of([(:menagerie, 1), (:garden, 3), (:music_room, 3), (:pantry, 1)]),
-    book: [
-      exchange([:peacock, :peacock], [:fountain]),
-      exchange([:fountain, :giraffe], [:harp, :harp, :harp]),
-      exchange([:harp, :harp], [:peacock]),
-      exchange([:fountain, :harp], [:teapot]),
-      exchange([:giraffe], [:teapot]),
-    ],
-    start: Hoard.of([:giraffe, :peacock, :peacock, :peacock]),
-    wanted: :teapot,
-  }
+pub data Chapter { number: Number, title: Text, story: Text, palace: Palace }
 
-  Chapter {
-    title: "The Breakfast Lodge",
-    story: "All you have ever wanted is a quiet cup of tea. The giraffe has other plans.",
-    palace: Palace(puzzle) catch flaw { panic("the first palace is flawed: {flaw}") },
-  }
+// Invented palaces take these in turn.
+const recipes = [
+  Recipe { exchanges: 5, shortest: 8, longest: 11, traps: 4, squeezes: 2 },
+  Recipe { exchanges: 6, shortest: 11, longest: 15, traps: 6, squeezes: 4 },
+  Recipe { exchanges: 7, shortest: 16, longest: 22, traps: 9, squeezes: 6 },
+]
+
+const adjectives = ["Damp", "Leaning", "Spare", "Forgotten", "Drafty", "Lesser", "Gilded", "Pink"]
+const buildings = ["Pavilion", "Chateau", "Belvedere", "Hermitage", "Manor", "Villa", "Keep"]
+
+const discoveries = [
+  "A key has turned up in an old coat, and it fits a palace that you forgot you owned.",
+  "An aunt has left you this place. It seems that she knew Berengaria's mother.",
+  "You came here to get away from it all. It all was forwarded.",
+  "The steward writes that the floors have begun to creak in a new way.",
+  "This is where things were put to be dealt with later. It is later.",
+]
+
+// The same number always gives the same chapter.
+pub fn chapter(number: Number) -> Chapter {
+  tale = tales.all.get(number - 1) else return invent(number)
+  palace = Palace(tale.puzzle) catch flaw { panic("palace {number} is flawed: {flaw}") }
+  Chapter { number, title: tale.title, story: tale.story, palace }
 }
 
-fn exchange(sent: [Gift], reply: [Gift]) -> Exchange {
-  Exchange { sent: Hoard.of(sent), reply: Hoard.of(reply) }
+fn invent(number: Number) -> Chapter {
+  var rng = random.new(number)
+  Chapter {
+    number,
+    title: "The {adjectives[rng.below(adjectives.size)]} {buildings[rng.below(buildings.size)]}",
+    story: discoveries[rng.below(discoveries.size)],
+    palace: generator.generate(number, recipes[number % recipes.size]),
+  }
 }

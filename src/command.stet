@@ -9,6 +9,9 @@ pub type Command =
   | restart
   | hint
   | nudge
+  | next
+  | visit(Int)
+  | palaces
   | look
   | help
   | quit
@@ -26,6 +29,9 @@ pub fn parse(line: Str) -> Command {
     ["restart"] => :restart
     ["hint" | "h"] => :hint
     ["nudge"] => :nudge
+    ["next"] => :next
+    ["palace" | "palaces"] => :palaces
+    ["palace", number] => :visit(number.to_int() else fail Mistake.not_understood)
     ["help" | "?"] => :help
     ["quit" | "q" | "exit"] => :quit
     ["send", ..] => parse_sending(words[1..])

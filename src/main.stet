@@ -1,12 +1,15 @@
 // Plays the game on standard input and output, a whole line at a time.
 import cli
 import io
+import ./campaign
 import ./session { Session }
 
 // Kindly Accept This Giraffe, a puzzle about exchanging awkward presents. Type help as you play.
-data Options {}
+data Options {
+  palace: campaign.Number = 1,  // the palace to begin in
+}
 
-Options is cli.Cli {}
+Options is cli.Cli { palace as "PALACE" }
 
 fn show(lines: [Text]) {
   for line in lines { Console.print(line) }
@@ -14,8 +17,8 @@ fn show(lines: [Text]) {
 }
 
 fn main() -> u8 {
-  _ = cli.read<Options>("giraffe") catch e { return cli.report(e) }
-  play(Session()) catch e { return io.report(1, "giraffe: {e}") }
+  options = cli.read<Options>("giraffe") catch e { return cli.report(e) }
+  play(Session(options.palace)) catch e { return io.report(1, "giraffe: {e}") }
   0
 }
 

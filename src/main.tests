@@ -17,6 +17,12 @@ test "nothing is obeyed after quit" with scenarios {
   })
 }
 
-test "an unknown option is refused" with scenarios {
-  with_tool(() => { expect run_command("--llama").exit_code == 2 })
+test "play can begin in any palace" with scenarios {
+  with_tool(() => {
+    expect run_command("3").stdout.contains("== Palace 3: The Narrow Folly ==")
+  })
+}
+
+test "a wrong command line is refused" with scenarios {
+  with_tool(() => { expect run_command(each("--llama", "0", "x")).exit_code == 2 })
 }

@@ -9,6 +9,7 @@ import ./hint { Hint, is_true }
 import ./hint_search
 import ./hint_text
 import ./puzzle { Entry }
+import ./tales
 
 const introduction = """
   You and Queen Berengaria have been outdoing each other for years, and your palaces are full.
@@ -21,11 +22,13 @@ const help = """
   undo, restart             take back one exchange, or all of them
   hint                      learn a hidden quantity that most exchanges keep
   nudge                     be told the next move
+  next, palace 5, palaces   move on, go to any palace, or list them
   look, help, quit          see the palace, see this list, or leave
   What you send leaves before the reply arrives. No room may overflow.
   """
 
 pub type Session {
+  number: campaign.Number,
   title: Text,
   story: Text,
   game: Game,
@@ -35,9 +38,9 @@ pub type Session {
   // Every hint on show is true of the palace that's being played.
   claim every shown in @hints { is_true(shown, @game.palace.puzzle.book) }
 
-pub fn Session.new() -> Session {
-  chapter = campaign.first()
-  Session { title: chapter.title, story: chapter.story, game: Game(chapter.palace) }
+pub fn Session.new(number: campaign.Number = 1) -> Session {
+  chapter = campaign.chapter(number)
+  Session { number, title: chapter.title, story: chapter.story, game: Game(chapter.palace) }
 }
 
 pub fn Session.greeting(self) -> List<Text> {
@@ -75,6 +78,9 @@ fn Session.obey(edit self, order: Command) -> List<Text> {
     }
     :hint => @reveal_hint()
     :nudge => @nudge()
+    :next => @visit(@number.checked_add(1) else return ["There are, at last, no more palaces."])
+    :visit(number) => @visit(number)
+    :palaces => palace_list()
     :look => @look()
     :help => [help]
     :quit => {
@@ -133,8 +139,19 @@ fn Session.nudge(self) -> List<Text> {
   })
 }
 
+fn Session.visit(edit self, number: Int) -> List<Text> {
+  self = Session(campaign.Number.of(number) else return ["The palaces are numbered from 1."])
+  @arrival()
+}
+
+fn palace_list() -> List<Text> {
+  var lines = List<Text>()
+  for index, tale in tales.all { lines.push("{index + 1}  {tale.title}") }
+  lines + ["From {tales.all.size + 1} on, there's a different palace for every number."]
+}
+
 fn Session.arrival(self) -> List<Text> {
-  var lines: List<Text> = ["== {@title} =="]
+  var lines: List<Text> = ["== Palace {@number}: {@title} =="]
   lines + @with_board(@story)
 }
 
@@ -167,5 +184,6 @@ fn Session.victory(self) -> List<Text> {
   [
     "*** One {@game.puzzle().wanted.name}, and not another thing in the palace. ***",
     "You won in {taken.with_noun("exchange")}. {verdict}",
+    "Type next for another palace.",
   ]
 }

@@ -37,3 +37,14 @@ test "a revealed hint stays on the board, and keeps up with the game" {
     != last_answer(["hint", "look"]).cut_text("Hint:").1
   expect last_answer(["hint", "hint", "hint", "hint"]).contains("no more to tell")
 }
+
+test "moving to a palace starts it afresh" {
+  expect last_answer(["1", "hint", "next"]) == last_answer(["palace 2"])
+  expect last_answer(["1", "hint", "palace 1", "look"]) == last_answer(["look"])
+  expect last_answer(["palaces"]).contains("8  The Great Palace")
+}
+
+test "a palace that doesn't exist leaves the game as it was" {
+  expect last_answer(["1", "palace 0", "look"]) == last_answer(["1", "look"])
+  expect last_answer(["palace {Int.max_value()}", "next"]) == "There are, at last, no more palaces."
+}
