@@ -8,6 +8,7 @@ import ./game { Game }
 import ./hint { Hint, is_true }
 import ./hint_search
 import ./hint_text
+import ./letters
 import ./puzzle { Entry }
 import ./tales
 
@@ -97,9 +98,9 @@ fn Session.send(edit self, entry: Entry) -> List<Text> {
 
   @game.send(entry) catch refusal { return paragraph(@explain(entry, refusal)) }
   exchange = @game.puzzle().book[entry]
-  @with_board(
-    "You send {english.hoard(exchange.sent)}, and receive {english.hoard(exchange.reply)}."
-  )
+  news = "You send {english.hoard(exchange.sent)}, and receive {english.hoard(exchange.reply)}."
+  card = letters.card(exchange.reply, @game.history.size)
+  paragraph(news) + @with_board(card)
 }
 
 fn Session.explain(self, entry: Entry, refusal: Refusal) -> Text {
