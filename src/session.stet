@@ -121,6 +121,10 @@ fn Session.explain(self, entry: Entry, refusal: Refusal) -> Text {
 }
 
 fn Session.reveal_hint(edit self) -> List<Text> {
+  if @game.is_won() {
+    return ["The Royal Mathematician has gone to lunch. You've won."]
+  }
+
   puzzle = @game.puzzle()
   hints = hint_search.hints_for(puzzle)
   next = hints.get(@hints.size)
@@ -135,7 +139,8 @@ fn Session.nudge(self) -> List<Text> {
   paragraph(match @game.nudge() {
     some(:send(entry, remaining)) =>
       "The chamberlain coughs: \"Exchange {entry + 1}, ma'am.\" You can finish in {remaining}."
-    some(:undo(count)) => "The chamberlain sighs: \"It can't be done from here, ma'am.\" Undo {count.with_noun("exchange")}."
+    some(:undo(count)) => "The chamberlain sighs: \"It can't be done from here, ma'am.\" "
+      + "Undo {count.with_noun("exchange")}."
     none => "The chamberlain has nothing to add. You've won."
   })
 }
@@ -148,7 +153,7 @@ fn Session.visit(edit self, number: Int) -> List<Text> {
 fn palace_list() -> List<Text> {
   var lines = List<Text>()
   for index, tale in tales.all { lines.push("{index + 1}  {tale.title}") }
-  lines + ["From {tales.all.size + 1} on, there's a different palace for every number."]
+  lines + ["From {tales.all.size + 1} on, a palace is invented for any number you like."]
 }
 
 fn Session.arrival(self) -> List<Text> {

@@ -18,6 +18,11 @@ test "a refusal gives its reason" {
   expect last_answer([each("0", "6", "-1")]) == "The Book's exchanges are numbered 1 to 5."
 }
 
+test "a refusal for want of space names the room and its limit" {
+  expect last_answer(["palace 2", "2"])
+    == "Her reply would make 7 gifts in the pantry, which holds 6. Nothing is sent."
+}
+
 test "a dead end is pointed out, and undo leads out of it" {
   expect last_answer(["5", "1"]).ends_with("Type undo or restart.")
   expect last_answer(["5", "1", "nudge"]).ends_with("Undo 2 exchanges.")
@@ -25,8 +30,9 @@ test "a dead end is pointed out, and undo leads out of it" {
   expect last_answer(["5", "1", "restart", "undo"]) == "There's nothing to undo."
 }
 
-test "nothing more is sent after a win" {
+test "nothing more is sent or hinted after a win" {
   expect last_answer(["1", "2", "3", "1", "4", "1"]).starts_with("You have what you wanted.")
+  expect last_answer(["1", "2", "3", "1", "4", "hint"]).ends_with("You've won.")
 }
 
 test "a revealed hint stays on the board, and keeps up with the game" {
