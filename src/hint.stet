@@ -31,6 +31,8 @@ pub fn Hint.keepers(self, book: [Exchange]) -> List<Entry> {
     every entry in result { entry < book.size and @quantity.is_kept_by(book[entry]) }
   }
 
+  claim every entry in 0..book.size { result.has(entry) == (entry != @changer) }
+
   var entries = List<Entry>()
   for entry in 0..book.size {
     if entry != @changer { entries.push(entry) }
