@@ -60,7 +60,6 @@ pub proof fn advice_is_true(hint: Hint, puzzle: Puzzle, from: Hoard, route: [Ste
 
   only_the_changer_counts(hint, puzzle, from, route, route.size)
   quantity = hint.quantity
-  prove route[..route.size] == route
   prove quantity.score(held(from, route, route.size)) == quantity.weight(puzzle.wanted)
   times_are_right(
     quantity.scale,
