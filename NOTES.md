@@ -19,3 +19,17 @@
    of every way to win.
 6. I win when I hold one wanted gift and nothing else, and at no other time.
 7. Undo puts everything back exactly as it was.
+
+## Other rules that a player would notice
+- Every gift takes one place, and each kind belongs in one room, which it may share with other kinds.
+- The same gifts never have two entries in a book, so naming the gifts names one exchange. They have
+  to match an entry exactly, and one line makes at most one exchange.
+- A palace has at most three hints, each about a different exchange, simplest first. They're free.
+- A hint's quantity is a count with weights, its parity, or its remainder on dividing by 3.
+- A revealed hint stays on the board and follows the game, through undo and restart. Going to a
+  palace, even the same one, starts it afresh with no hints.
+- The game says when nothing can be sent. It only tells of other dead ends by a hint or a nudge.
+- After a win, nothing more is sent or hinted, but undo and restart still work.
+- No palace is locked, and nothing is saved. The same number always gives the same palace.
+- Invented palaces go short, medium and long in turn: 8 to 11 exchanges, 11 to 15, and 16 to 22.
+- Case doesn't matter, a blank line shows the board, and the end of input quits.
