@@ -28,6 +28,15 @@ const discoveries = [
 
 // The same number always gives the same chapter.
 pub fn chapter(number: Number) -> Chapter {
+  // Invented palaces go short, medium and long in turn.
+  claim if number > tales.all.size {
+    match (number - tales.all.size) % 3 {
+      1 => 8 <= result.palace.solution.size <= 11
+      2 => 11 <= result.palace.solution.size <= 15
+      else => 16 <= result.palace.solution.size <= 22
+    }
+  }
+
   tale = tales.all.get(number - 1) else return invent(number)
   palace = Palace(tale.puzzle) catch flaw { panic("palace {number} is flawed: {flaw}") }
   Chapter { number, title: tale.title, story: tale.story, palace }

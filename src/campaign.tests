@@ -7,6 +7,13 @@ test "the tales can all be won, and grow longer" {
   expect lengths == [5, 7, 8, 11, 15, 15, 16, 23]
 }
 
+test "invented palaces go short, medium and long in turn" {
+  first = each(9, 12, 999)
+  expect chapter(first).palace.solution.size is 8..=11
+  expect chapter(first + 1).palace.solution.size is 11..=15
+  expect chapter(first + 2).palace.solution.size is 16..=22
+}
+
 test "every palace has a hint" {
   expect not hint_search.hints_for(chapter(each(1..=20)).palace.puzzle).is_empty()
 }

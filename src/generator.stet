@@ -13,6 +13,8 @@ pub data Recipe { exchanges: Size, shortest: Int, longest: Int, traps: Int, sque
 
 // The same seed always gives the same palace. A recipe that nothing can meet would never return.
 pub fn generate(seed: Int, recipe: Recipe) -> Palace {
+  claim recipe.shortest <= result.solution.size <= recipe.longest
+
   var rng = random.new(seed)
   loop {
     draft = draft_puzzle(edit rng, recipe.exchanges)
@@ -111,7 +113,8 @@ fn is_good(palace: Palace, distances: Map<Hoard, Int>, recipe: Recipe) -> Bool {
   }
 
   entries_used = Set.of(palace.solution.map(step => step.entry)).size
-  traps >= recipe.traps
+  recipe.shortest <= palace.solution.size <= recipe.longest
+    and traps >= recipe.traps
     and squeezes >= recipe.squeezes
     and entries_used >= puzzle.book.size - 1
     and hint_search.hints_for(puzzle).size >= 2
