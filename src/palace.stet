@@ -1,11 +1,13 @@
 // A puzzle that's fit to be played. Only this module can make one.
 import ./etiquette { Exchange, fits }
-import ./puzzle { Puzzle, Step, wins }
+import ./puzzle { Puzzle, Step, is_dead_end, is_shortest_win, wins }
 import ./solver
 
 pub type Palace { pub readonly puzzle: Puzzle, pub readonly solution: List<Step> }
   // Every palace has a solution within its room limits.
   claim fits(@puzzle.start, @puzzle.limits) and wins(@puzzle, @puzzle.start, @solution)
+  // It can't be done in fewer exchanges than that.
+  claim is_shortest_win(@puzzle, @puzzle.start, @solution)
   // Etiquette fixes the reply: the same gifts never have two entries in the book.
   claim has_fixed_replies(@puzzle.book)
 
@@ -13,6 +15,10 @@ pub type Flaw = ambiguous_book | overfull | unsolvable
 
 pub fn Palace.new(puzzle: Puzzle) -> Palace {
   claim if succeeds { result.puzzle == puzzle }
+  claim succeeds
+    == (has_fixed_replies(puzzle.book)
+      and fits(puzzle.start, puzzle.limits)
+      and not is_dead_end(puzzle, puzzle.start))
 
   if not has_fixed_replies(puzzle.book) { fail Flaw.ambiguous_book }
   if not puzzle.limits.can_hold(puzzle.start) { fail Flaw.overfull }

@@ -12,8 +12,18 @@ pub data Step { entry: Entry, after: Hoard }
 
 // Returns the exchanges that could be made now.
 pub fn Puzzle.steps_from(self, hoard: Hoard) -> List<Step> {
+  claim every step in result { is_legal_step(self, hoard, step) }
+  claim every step: Step {
+    if is_legal_step(self, hoard, step) { result.has(step) }
+  }
+
   var steps = List<Step>()
   for entry, exchange in @book {
+    invariant every step in steps { is_legal_step(self, hoard, step) }
+    invariant every step: Step {
+      if step.entry < entry and is_legal_step(self, hoard, step) { steps.has(step) }
+    }
+
     after = exchange.apply(hoard, @limits) catch _refusal { continue }
     steps.push(Step { entry, after })
   }
@@ -63,4 +73,14 @@ pub spec fn is_legal(puzzle: Puzzle, from: Hoard, route: [Step]) -> Bool {
 
 pub spec fn wins(puzzle: Puzzle, from: Hoard, route: [Step]) -> Bool {
   is_legal(puzzle, from, route) and held(from, route, route.size).is_just(puzzle.wanted)
+}
+
+pub spec fn is_shortest_win(puzzle: Puzzle, from: Hoard, route: [Step]) -> Bool {
+  wins(puzzle, from, route) and every other: List<Step> {
+    if wins(puzzle, from, other) { route.size <= other.size }
+  }
+}
+
+pub spec fn is_dead_end(puzzle: Puzzle, hoard: Hoard) -> Bool {
+  every route: List<Step> { not wins(puzzle, hoard, route) }
 }
