@@ -2,7 +2,9 @@
 import ./etiquette { fits, is_allowed }
 import ./gifts { Hoard }
 import ./palace { Palace }
-import ./puzzle { Entry, Puzzle, Step, held, is_legal, is_legal_step }
+import ./puzzle {
+  Entry, Puzzle, Step, held, is_dead_end, is_legal, is_legal_step, is_shortest_win, wins,
+}
 import ./solver
 
 pub type Game { pub readonly palace: Palace, pub readonly history: List<Step> }
@@ -67,11 +69,41 @@ pub type Nudge = send(entry: Entry, remaining: Int) | undo(Int)
 
 // Returns none if the game is won.
 pub fn Game.nudge(self) -> Nudge? {
+  claim (result is none) == @is_won()
+
+  // The exchange begins a shortest win from here, which is as long as the nudge says.
+  claim if result is some(:send(entry, remaining)) {
+    any route: List<Step> {
+      is_shortest_win(@puzzle(), @hoard(), route)
+        and route.size == remaining
+        and route.first()?.entry == entry
+    }
+  }
+
+  // There's a way to win after undoing that many, and none now or after undoing fewer.
+  claim if result is some(:undo(count)) {
+    1 <= count <= @history.size
+      and not is_dead_end(@puzzle(), @hoard_after_undoing(count))
+      and every fewer in 0..count { is_dead_end(@puzzle(), @hoard_after_undoing(fewer)) }
+  }
+
+  // A game that's won is one whose shortest win takes no more exchanges.
+  prove @is_won() == wins(@puzzle(), @hoard(), List<Step>())
   if solver.shortest_route(@puzzle(), @hoard()) is some(route) {
     return :send((try route.first()).entry, route.size)
   }
 
+  for count in 1..@history.size {
+    invariant every fewer in 0..count { is_dead_end(@puzzle(), @hoard_after_undoing(fewer)) }
+
+    earlier = @history[@history.size - count - 1].after
+    if solver.shortest_route(@puzzle(), earlier) is not none { return :undo(count) }
+  }
+
   // The start can always be won, so it doesn't need a search.
-  kept = @history.find_last_where(step => solver.shortest_route(@puzzle(), step.after) is not none)
-  :undo(if kept is some(last) { @history.size - last - 1 } else { @history.size })
+  :undo(@history.size)
+}
+
+spec fn Game.hoard_after_undoing(self, count: Int) -> Hoard {
+  held(@palace.puzzle.start, @history, @history.size - count)
 }

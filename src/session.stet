@@ -9,7 +9,7 @@ import ./hint { Hint, is_true }
 import ./hint_search
 import ./hint_text
 import ./letters
-import ./puzzle { Entry }
+import ./puzzle { Entry, is_shortest_win }
 import ./tales
 
 const introduction = """
@@ -179,17 +179,23 @@ fn Session.look(self) -> List<Text> {
 }
 
 fn Session.victory(self) -> List<Text> {
-  taken = @game.history.size
-  fewest = @game.palace.solution.size
-  verdict = if taken == fewest {
+  [
+    "*** One {@game.puzzle().wanted.name}, and not another thing in the palace. ***",
+    "You won in {@game.history.size.with_noun("exchange")}. {verdict(@game)}",
+    "Type next for another palace.",
+  ]
+}
+
+fn verdict(game: Game) -> Text {
+  claim if game.is_won() {
+    (result == "It can't be done in fewer.")
+      == is_shortest_win(game.puzzle(), game.puzzle().start, game.history)
+  }
+
+  fewest = game.palace.solution.size
+  if game.history.size == fewest {
     "It can't be done in fewer."
   } else {
     "It can be done in {fewest}."
   }
-
-  [
-    "*** One {@game.puzzle().wanted.name}, and not another thing in the palace. ***",
-    "You won in {taken.with_noun("exchange")}. {verdict}",
-    "Type next for another palace.",
-  ]
 }

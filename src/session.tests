@@ -30,6 +30,18 @@ test "a dead end is pointed out, and undo leads out of it" {
   expect last_answer(["5", "1", "restart", "undo"]) == "There's nothing to undo."
 }
 
+test "a nudge names the next exchange, and how many are left" {
+  expect last_answer(["1", "nudge"])
+    == "The chamberlain coughs: \"Exchange 2, ma'am.\" You can finish in 4."
+}
+
+// Few palaces have a way to win that isn't a shortest one.
+test "a win that took one exchange too many is told the fewest" {
+  lines: List<Str> = ["palace 161"]
+  expect last_answer(lines + "4 5 2 4 3 6 2 5 2 5 3 1 5 2 4 1 4".words().list())
+    .contains("You won in 17 exchanges. It can be done in 16. Type next")
+}
+
 test "nothing more is sent or hinted after a win" {
   expect last_answer(["1", "2", "3", "1", "4", "1"]).starts_with("You have what you wanted.")
   expect last_answer(["1", "2", "3", "1", "4", "hint"]).ends_with("You've won.")
