@@ -21,6 +21,11 @@ pub type Mistake = not_understood | too_many(Gift)
 const separators = ascii_set(" \t,+")
 
 pub fn parse(line: Str) -> Command {
+  // A line of digits is read as that number.
+  claim if line.bytes.all(byte => byte.is_digit()) and line.to_int() is some(number) {
+    succeeds and result == :send_number(number)
+  }
+
   lowered = line.lower_ascii()
   words = lowered.split_in(separators).filter(word => not word.is_empty())
   match words {

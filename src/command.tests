@@ -2,6 +2,26 @@ test "case and spacing don't matter" {
   expect parse("  UnDo\t") == :undo and parse("") == :look and parse("Send  3") == :send_number(3)
 }
 
+test parse {
+  "look"      => :look
+  "l"         => :look
+  "undo"      => :undo
+  "u"         => :undo
+  "restart"   => :restart
+  "hint"      => :hint
+  "h"         => :hint
+  "nudge"     => :nudge
+  "next"      => :next
+  "palace"    => :palaces
+  "palaces"   => :palaces
+  "palace 12" => :visit(12)
+  "help"      => :help
+  "?"         => :help
+  "quit"      => :quit
+  "q"         => :quit
+  "exit"      => :quit
+}
+
 test "gifts can be named in several ways" {
   line = each(
     "send two peacocks and a giraffe",

@@ -3,13 +3,13 @@ import ./board
 import ./campaign
 import ./command { Command }
 import ./english { paragraph }
-import ./etiquette { Refusal }
+import ./etiquette { Refusal, is_allowed, is_outcome }
 import ./game { Game }
 import ./hint { Hint, is_true }
 import ./hint_search
 import ./hint_text
 import ./letters
-import ./puzzle { Entry, is_shortest_win }
+import ./puzzle { Entry, Step, is_shortest_win }
 import ./tales
 
 const introduction = """
@@ -40,6 +40,8 @@ pub type Session {
   claim every shown in @hints { is_true(shown, @game.palace.puzzle.book) }
 
 pub fn Session.new(number: campaign.Number = 1) -> Session {
+  claim is_fresh(result, number)
+
   chapter = campaign.chapter(number)
   Session { number, title: chapter.title, story: chapter.story, game: Game(chapter.palace) }
 }
@@ -50,6 +52,9 @@ pub fn Session.greeting(self) -> List<Text> {
 }
 
 pub fn Session.respond(edit self, line: Str) -> List<Text> {
+  claim if command.parse(line) returns order { is_obeyed(order, old self, self) }
+  claim if command.parse(line) fails _ { self == old self }
+
   order = command.parse(line) catch mistake {
     return match mistake {
       :not_understood => ["The footman looks blank. Type an exchange's number, or help."]
@@ -61,6 +66,8 @@ pub fn Session.respond(edit self, line: Str) -> List<Text> {
 }
 
 fn Session.obey(edit self, order: Command) -> List<Text> {
+  claim is_obeyed(order, old self, self)
+
   book = @game.puzzle().book
   match order {
     :send_number(number) if 1 <= number <= book.size => @send(number - 1)
@@ -92,6 +99,9 @@ fn Session.obey(edit self, order: Command) -> List<Text> {
 }
 
 fn Session.send(edit self, entry: Entry) -> List<Text> {
+  require entry < @game.puzzle().book.size
+  claim is_sent_if_allowed(entry, old self, self)
+
   if @game.is_won() {
     return ["You have what you wanted. Don't start her off again."]
   }
@@ -198,4 +208,64 @@ fn verdict(game: Game) -> Text {
   } else {
     "It can be done in {fewest}."
   }
+}
+
+// What each command does to a session, and all that it does.
+spec fn is_obeyed(order: Command, before: Session, after: Session) -> Bool {
+  book = before.game.palace.puzzle.book
+  history = before.game.history
+  match order {
+    :send_number(number) if 1 <= number <= book.size =>
+      is_sent_if_allowed(number - 1, before, after)
+    :send_gifts(sent)
+      if book.any(exchange => exchange.sent == sent) => every entry in 0..book.size {
+        if book[entry].sent == sent { is_sent_if_allowed(entry, before, after) }
+      }
+    :send_number(_) | :send_gifts(_) => after == before
+    :undo => only_history_differs(before, after)
+      and after.game.history == history[..max(history.size - 1, 0)]
+    :restart => only_history_differs(before, after) and after.game.history.is_empty()
+    :hint => after.game == before.game
+      and is_same_visit(before, after)
+      and before.hints.is_prefix_of(after.hints)
+      and after.hints.size <= before.hints.size + (if before.game.is_won() { 0 } else { 1 })
+    :next if before.number < Int.max_value() => is_fresh(after, before.number + 1)
+    :visit(number) if number >= 1 => is_fresh(after, number)
+    :next | :visit(_) => after == before
+    :nudge | :palaces | :look | :help => after == before
+    :quit => after == Session { ..before, is_over: true }
+  }
+}
+
+// Just that exchange is made, once, unless the rules refuse it or the game is already won.
+spec fn is_sent_if_allowed(entry: Int, before: Session, after: Session) -> Bool {
+  puzzle = before.game.palace.puzzle
+  exchange = puzzle.book.get(entry) else return false
+  if before.game.is_won() or not is_allowed(exchange, before.game.hoard(), puzzle.limits) {
+    return after == before
+  }
+
+  only_history_differs(before, after)
+    and after.game.history == before.game.history + [Step { entry, after: after.game.hoard() }]
+    and is_outcome(exchange, before.game.hoard(), after.game.hoard())
+}
+
+spec fn only_history_differs(before: Session, after: Session) -> Bool {
+  is_same_visit(before, after) and after.hints == before.hints
+}
+
+spec fn is_same_visit(before: Session, after: Session) -> Bool {
+  after.number == before.number
+    and after.title == before.title
+    and after.story == before.story
+    and after.game.palace == before.game.palace
+    and after.is_over == before.is_over
+}
+
+spec fn is_fresh(session: Session, number: Int) -> Bool {
+  session.number == number
+    and session.game.palace == campaign.chapter(session.number).palace
+    and session.game.history.is_empty()
+    and session.hints.is_empty()
+    and not session.is_over
 }

@@ -10,6 +10,38 @@ test "an exchange says what left and what came back" {
     .starts_with("You send a giraffe and a fountain, and receive three harps.")
 }
 
+test "an exchange's gifts do the same as its number" {
+  var by_number = Session(each(1, 2, 8))
+  var by_gifts = copy by_number
+  entry = each(0..4)
+  sent = english.hoard(by_number.game.puzzle().book[entry].sent)
+  expect by_gifts.respond("send {sent}") == by_number.respond("{entry + 1}")
+  expect by_gifts == by_number
+}
+
+test "a line that names no exchange leaves the game as it was" {
+  var session = Session()
+  _ = session.respond("1")
+  before = copy session.game
+  _ = session.respond(
+    each(
+      "hint",
+      "nudge",
+      "look",
+      "",
+      "help",
+      "palaces",
+      "llama",
+      "2 5",
+      "6",
+      "a fountain",
+      "a giraffe and a peacock",
+      "257 giraffes",
+    )
+  )
+  expect session.game == before and not session.is_over
+}
+
 test "a refusal gives its reason" {
   expect last_answer(["1", "1"])
     == "That takes two peacocks, and you have a peacock. Nothing is sent."
@@ -45,6 +77,12 @@ test "a win that took one exchange too many is told the fewest" {
 test "nothing more is sent or hinted after a win" {
   expect last_answer(["1", "2", "3", "1", "4", "1"]).starts_with("You have what you wanted.")
   expect last_answer(["1", "2", "3", "1", "4", "hint"]).ends_with("You've won.")
+}
+
+test "undo and restart still work after a win" {
+  expect last_answer(["1", "2", "3", "1", "4", "undo", "look"])
+    == last_answer(["1", "2", "3", "1", "look"])
+  expect last_answer(["1", "2", "3", "1", "4", "restart", "look"]) == last_answer(["look"])
 }
 
 test "a revealed hint stays on the board, and keeps up with the game" {
