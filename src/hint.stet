@@ -45,6 +45,7 @@ pub fn Hint.keepers(self, book: [Exchange]) -> List<Entry> {
 // `twos`, 1 means an odd number of times. Returns none if the hint shows that there's no win.
 pub fn Hint.uses_needed(self, puzzle: Puzzle, hoard: Hoard) -> Int? {
   proved require is_true(self, puzzle.book)
+  claim never panics
 
   gap = @quantity.weight(puzzle.wanted) - @quantity.score(hoard)
   @quantity.scale.times_to_cover(gap, @quantity.shift(puzzle.book[@changer]))
@@ -52,11 +53,13 @@ pub fn Hint.uses_needed(self, puzzle: Puzzle, hoard: Hoard) -> Int? {
 
 spec fn uses(route: [Step], entry: Entry) -> Int { route.count(step => step.entry == entry) }
 
-// The advice is true of every way to win, and a position is only called lost if there's none.
+// The advice is true of every way to win, and a position is only called lost if there's none. The
+// advice counts up from `needed`, as in "1, 3, 5... times", so no win may use the exchange less.
 pub proof fn advice_is_true(hint: Hint, puzzle: Puzzle, from: Hoard, route: [Step]) {
   require is_true(hint, puzzle.book), wins(puzzle, from, route)
   claim hint.uses_needed(puzzle, from) is some(needed)
     and is_congruent(hint.quantity.scale, needed, uses(route, hint.changer))
+    and 0 <= needed <= uses(route, hint.changer)
 
   only_the_changer_counts(hint, puzzle, from, route, route.size)
   quantity = hint.quantity

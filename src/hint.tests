@@ -10,6 +10,14 @@ test "a quantity that one exchange changes is a hint" {
   expect hint.uses_needed(puzzle, Hoard.of([:peacock])) is none
 }
 
+test "the largest weights and counts don't overflow" {
+  full = Hoard { counts: [255; 12] }
+  puzzle = Puzzle { ..small_puzzle(), book: [Exchange { sent: full, reply: Hoard.of([:teapot]) }] }
+  weight = each(i8(-128), i8(127))
+  hint = Hint { quantity: Quantity { weights: [weight; 12], scale: :exact }, changer: 0 }
+  expect hint.uses_needed(puzzle, full) == 1
+}
+
 test "a quantity that no exchange changes, or that two do, isn't one" {
   expect Hint.of(weighing([(each(Gift.peacock, Gift.harp), 1)], :twos), small_puzzle().book) is none
 }

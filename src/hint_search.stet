@@ -15,6 +15,10 @@ type Weights = [i8; gift_kinds]
 // Returns hints about different exchanges, simplest first.
 pub fn hints_for(puzzle: Puzzle) -> List<Hint> {
   claim every found in result { is_true(found, puzzle.book) }
+  claim result.size <= 3
+  claim every j in 0..result.size {
+    every i in 0..j { result[i].changer != result[j].changer }
+  }
 
   var hints = List<Hint>()
   for effort in 1..=most_effort {

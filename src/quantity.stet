@@ -6,6 +6,9 @@ import ./gifts { Gift, Hoard, gift_kinds }
 pub type Scale = exact | twos | threes
 
 pub fn Scale.reduce(self, score: Int) -> Int {
+  claim is_congruent(self, result, score)
+  claim if self == :twos { 0 <= result < 2 } else if self == :threes { 0 <= result < 3 }
+
   match self {
     :exact => score
     :twos => score.floor_mod(2)
@@ -13,8 +16,13 @@ pub fn Scale.reduce(self, score: Int) -> Int {
   }
 }
 
+// Weights and counts are a byte each, so two scores never differ by more than this.
+const widest_gap = gift_kinds * 255 * 256
+
+pub type Gap = Int where -widest_gap <= it <= widest_gap
+
 // Returns how many times `shift` has to be added to make `gap`, on this scale, if it can be done.
-pub fn Scale.times_to_cover(self, gap: Int, shift: Int) -> Int? {
+pub fn Scale.times_to_cover(self, gap: Gap, shift: Gap) -> Int? {
   require @reduce(shift) != 0
 
   match self {
@@ -65,7 +73,7 @@ pub spec fn is_congruent(scale: Scale, a: Int, b: Int) -> Bool {
   }
 }
 
-pub proof fn times_are_right(scale: Scale, gap: Int, shift: Int, times: Int) {
+pub proof fn times_are_right(scale: Scale, gap: Gap, shift: Gap, times: Int) {
   require scale.reduce(shift) != 0, times >= 0, is_congruent(scale, gap, times * shift)
   claim scale.times_to_cover(gap, shift) is some(found) and is_congruent(scale, found, times)
 }
