@@ -20,6 +20,17 @@ test "an exact hint" {
     == "peacocks + 2 x fountains = 1, so you can't win from here."
 }
 
+test "an exact hint whose exchange adds to the count" {
+  puzzle = three_exchanges()
+  found = hint_of([(:fountain, 3), (:giraffe, -3)], :exact)
+  expect explanation(found, puzzle, Hoard.of([:giraffe, :giraffe]))
+    == "Count 3 x fountains - 3 x giraffes. Exchanges 2 and 3 never change that number. "
+      + "Only exchange 1 does: it adds 3. It's -6 now, and has to end at 0. "
+      + "So you need exchange 1 exactly 2 more times."
+  expect reminder(found, puzzle, Hoard.of([:fountain]))
+    == "3 x fountains - 3 x giraffes = 3, so you can't win from here."
+}
+
 test "an odd count" {
   puzzle = three_exchanges()
   expect explanation(hint_of([(:giraffe, 1), (:fountain, 1)], :twos), puzzle, puzzle.start)

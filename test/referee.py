@@ -4,12 +4,30 @@
 The proofs end where the words begin. So this reads each printed book, applies the spec's rules to
 it, and checks every board, hint, nudge and win against them.
 """
+import functools
 import os
 import random
 import re
 import signal
 import subprocess
 from collections import Counter, deque
+
+MODULI = {"that number": None, "whether that's odd or even": 2, "its remainder on dividing by 3": 3}
+
+# Play is random, so this makes sure that it still reaches each of the rarer things to check.
+unheard = {
+    "(hint 3 of 3)",
+    "no more to tell",
+    "it adds",
+    "it takes away",
+    "so you can't win from here",
+    "so you must leave",
+    "(odd), so",
+    "(remainder 2), so",
+    "nothing left that you can send",
+    "It can't be done from here",
+    "You can finish in",
+}
 
 signal.alarm(300)  # The program has to answer each line before it gets the next.
 program = subprocess.Popen(
@@ -24,9 +42,21 @@ def say(line):
     answer = ""
     for printed in program.stdout:
         if printed.startswith("The footman looks blank"):
+            unheard.difference_update([words for words in unheard if words in unwrapped(answer)])
             return answer
         answer += printed
     raise AssertionError(f"the program ended after {line!r}")
+
+
+def unwrapped(text):
+    return " ".join(text.split())
+
+
+def read(pattern, text):
+    """Returns the pattern's groups. It has to match all of the text, wherever the lines break."""
+    found = re.fullmatch(pattern, unwrapped(text))
+    assert found, (pattern, text)
+    return found.groups()
 
 
 def singular(word):
@@ -46,6 +76,12 @@ def holdings(board):
     return sum((held for _, held in rooms(board)), Counter())
 
 
+def remembered(method):
+    """Works out a palace's answer for each position only once."""
+    cached = functools.cache(lambda palace, items: method(palace, Counter(dict(items))))
+    return lambda palace, held: cached(palace, frozenset(held.items()))
+
+
 class Palace:
     def __init__(self, board):
         self.rooms = rooms(board)
@@ -60,10 +96,12 @@ class Palace:
     def fits(self, held):
         return all(sum(held[gift] for gift in kinds) <= limit for limit, kinds in self.rooms)
 
+    @remembered
     def moves(self, held):
         owned = {n: held - sent + reply for n, (sent, reply) in self.book.items() if sent <= held}
         return {number: after for number, after in owned.items() if self.fits(after)}
 
+    @remembered
     def solve(self, held):
         waiting, seen = deque([(held, [])]), set()
         while waiting:
@@ -76,37 +114,97 @@ class Palace:
         return None
 
 
-def check_hint(palace, held, text):
-    formula, keepers, aspect, changer, now, end, advice = re.search(
-        r"Count (.*?)\. Exchanges (.*?) never change (.*?)\. Only exchange (\d+) does.*?"
-        r"It's (-?\d+).*? end at (-?\d+).*? So (.*)",
-        " ".join(text.split()),
-    ).groups()
-    weights = {
-        singular(word): int(sign + (factor or "1"))
-        for sign, factor, word in re.findall(r"([+-]) (?:(\d+) x )?([a-z]+)", "+ " + formula)
-    }
-    modulus = 2 if "odd" in aspect else 3 if "by 3" in aspect else None
+class Hint:
+    """Reads a hint as it's revealed, and checks every sentence of it."""
 
-    def score(counts):
-        return sum(weight * counts[gift] for gift, weight in weights.items())
+    def __init__(self, palace, held, text):
+        self.palace = palace
+        self.formula, keepers, aspect, changer, effect, now, end, advice = read(
+            r"Count (.*?)\. Exchanges (.*?) never change (.*?)\. Only exchange (\d+) does(.*?)\. "
+            r"It's (.*?) now, and has to end at (.*?)\. So (.*)\.",
+            text,
+        )
+        terms = re.findall(r"([+-]) (?:(\d+) x )?([a-z]+)", "+ " + self.formula)
+        self.weights = {singular(word): int(sign + (factor or "1")) for sign, factor, word in terms}
+        self.modulus = MODULI[aspect]
+        self.changer = int(changer)
 
-    def same(a, b):
-        return (a - b) % modulus == 0 if modulus else a == b
+        shifts = {n: self.score(back) - self.score(sent) for n, (sent, back) in palace.book.items()}
+        kept = [n for n, shift in shifts.items() if self.same(shift, 0)]
+        assert kept == [int(n) for n in re.findall(r"\d+", keepers)], text
+        assert palace.book.keys() - kept == {self.changer}, text
 
-    kept = [n for n, (sent, reply) in palace.book.items() if same(score(sent), score(reply))]
-    assert kept == [int(n) for n in re.findall(r"\d+", keepers)], text
-    assert palace.book.keys() - kept == {int(changer)}, text
-    assert (int(now), int(end)) == (score(held), score(palace.goal)), text
+        self.shift = shifts[self.changer]
+        if self.modulus:
+            assert effect == "", text
+        else:
+            verb = "adds" if self.shift > 0 else "takes away"
+            assert effect == f": it {verb} {abs(self.shift)}", text
 
-    route = palace.solve(held)
-    if route is not None:
-        said = re.match(rf"you (?:need|must leave) exchange {changer} (?:alone|\w+ (\d+))", advice)
-        assert said and same(int(said[1] or 0), route.count(int(changer))), text
+        assert (now, end) == (self.reading(held), self.reading(palace.goal)), text
+        self.check_advice(held, advice)
+
+    def score(self, held):
+        return sum(weight * held[gift] for gift, weight in self.weights.items())
+
+    def same(self, a, b):
+        return (a - b) % self.modulus == 0 if self.modulus else a == b
+
+    def reading(self, held):
+        score = self.score(held)
+        if self.modulus == 2:
+            return f"{score} ({'odd' if score % 2 else 'even'})"
+        return f"{score} (remainder {score % 3})" if self.modulus else str(score)
+
+    def check_advice(self, held, advice):
+        """Tries each number of uses in turn, to see which would bring the count to its goal."""
+        now, end = self.score(held), self.score(self.palace.goal)
+        uses = [n for n in range(abs(end - now) + 30) if self.same(now + n * self.shift, end)]
+        exchange = f"exchange {self.changer}"
+        match uses:
+            case []:
+                expected = "you can't win from here"
+            case [0]:
+                expected = f"you must leave {exchange} alone"
+            case [n]:
+                expected = f"you need {exchange} exactly {n} more time{'s' if n > 1 else ''}"
+            case [a, b, c, *_]:
+                expected = f"you need {exchange} another {a}, {b}, {c}... times"
+        assert advice == expected, (self.formula, held, advice, expected)
+
+        route = self.palace.solve(held)
+        assert route is None or route.count(self.changer) in uses, (route, advice)
+
+    def check_reminder(self, held, text):
+        formula, reading, advice = read(r"(.*) = (.*?), so (.*)\.", text)
+        assert (formula, reading) == (self.formula, self.reading(held)), text
+        self.check_advice(held, advice)
+
+
+def ask_for_hint(palace, held, hints):
+    """Adds the next hint to those revealed, and returns whether the game says that it has more."""
+    number, total, text = read(r".* \(hint (\d+) of (\d+)\): (.*)", say("hint"))
+    hints.append(Hint(palace, held, text))
+    assert len(hints) == int(number) <= int(total) <= 3, text
+    assert len({hint.changer for hint in hints}) == len(hints), text
+    efforts = [sum(map(abs, hint.weights.values())) for hint in hints]
+    assert efforts == sorted(efforts), text
+    return len(hints) < int(total)
+
+
+def check_board(palace, held, hints, board):
+    assert holdings(board) == held, board
+    starred = [int(n) for n in re.findall(r"(?m)^\* (\d+)", board)]
+    assert starred == list(palace.moves(held)), board
+
+    shown, stuck, _ = board.partition("There's nothing left that you can send.")
+    assert bool(stuck) == (not starred), board
+    for hint, reminder in zip(hints, shown.split("\nHint: ")[1:], strict=True):
+        hint.check_reminder(held, reminder)
 
 
 def check_nudge(palace, trail):
-    answer = " ".join(say("nudge").split())
+    answer = unwrapped(say("nudge"))
     route = palace.solve(trail[-1])
     if route is None:
         back = int(re.search(r"Undo (\d+)", answer)[1])
@@ -119,31 +217,33 @@ def check_nudge(palace, trail):
 def play(number):
     rng = random.Random(number)
     palace = Palace(say(f"palace {number}"))
-    trail = [palace.start]
+    trail, hints, has_more_hints = [palace.start], [], True
     for turn in range(30):
         entry = rng.choice(list(palace.book))
         after = palace.moves(trail[-1]).get(entry)
         answer = say(str(entry))
-        assert ("Nothing is sent" in " ".join(answer.split())) == (after is None), answer
+        assert ("Nothing is sent" in unwrapped(answer)) == (after is None), answer
         assert ("You won" in answer) == (after == palace.goal), answer
         if after is not None:
             trail.append(after)
+            if after != palace.goal:
+                check_board(palace, after, hints, answer)
         if len(trail) > 1 and (after == palace.goal or rng.random() < 0.1):
-            say("undo")
             trail.pop()
+            check_board(palace, trail[-1], hints, say("undo"))
 
-        board = say("look")
-        assert holdings(board) == trail[-1], board
-        starred = [int(n) for n in re.findall(r"(?m)^\* (\d+)", board)]
-        assert starred == list(palace.moves(trail[-1])), board
-        if turn in (0, 9):
-            check_hint(palace, trail[-1], say("hint"))
+        if turn in (0, 4, 9):
+            has_more_hints = has_more_hints and ask_for_hint(palace, trail[-1], hints)
             check_nudge(palace, trail)
+        check_board(palace, trail[-1], hints, say("look"))
 
-    say("restart")
+    assert "no more to tell" in say("hint")
+
+    held, answer = palace.start, say("restart")
     route = palace.solve(palace.start)
     for entry in route:
-        answer = say(str(entry))
+        check_board(palace, held, hints, answer)
+        held, answer = palace.moves(held)[entry], say(str(entry))
     assert f"You won in {len(route)} exchanges. It can't be done in fewer." in answer, answer
 
 
