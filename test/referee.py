@@ -12,6 +12,8 @@ import signal
 import subprocess
 from collections import Counter, deque
 
+NUMBERS = "no one two three four five six seven eight nine ten".split()
+LENGTHS = [range(8, 12), range(11, 16), range(16, 23)]  # Invented palaces take these in turn.
 MODULI = {"that number": None, "whether that's odd or even": 2, "its remainder on dividing by 3": 3}
 
 # Play is random, so this makes sure that it still reaches each of the rarer things to check.
@@ -27,6 +29,9 @@ unheard = {
     "nothing left that you can send",
     "It can't be done from here",
     "You can finish in",
+    "That takes",
+    "Her reply would make",
+    "It can be done in",
 }
 
 signal.alarm(300)  # The program has to answer each line before it gets the next.
@@ -67,13 +72,25 @@ def gifts(text):
     return Counter({singular(word): int(n) for n, word in re.findall(r"(\d+) ([a-z]+)", text)})
 
 
+def spoken_gifts(text):
+    """Reads words such as "an elephant and two harps"."""
+    terms = [term.split() for term in re.split(", | and ", re.sub(r"\ban?\b", "one", text))]
+    return Counter({singular(word): NUMBERS.index(number) for number, word in terms})
+
+
 def rooms(board):
-    rows = re.findall(r"\] +\d+ of (\d+) +(.*)", board)
-    return [(int(limit), gifts(held)) for limit, held in rows]
+    """Returns each room's limit and gifts, by its name. Its plan and its load have to agree."""
+    found = {}
+    for row in re.findall(r"(?m)^  (.*?) +\[(.*)\] +(\d+) of (\d+) +(.*)", board):
+        name, plan, load, limit, held = row
+        initials = "".join(gift[0].upper() for gift in gifts(held).elements())
+        assert (plan, int(load)) == (initials.ljust(int(limit), "."), len(initials)), board
+        found[name] = (int(limit), gifts(held))
+    return found
 
 
 def holdings(board):
-    return sum((held for _, held in rooms(board)), Counter())
+    return sum((held for _, held in rooms(board).values()), Counter())
 
 
 def remembered(method):
@@ -91,15 +108,20 @@ class Palace:
             for number, sent, reply in re.findall(r"(?m)^[* ] (\d+)  (.*)->(.*)", board)
         }
         self.goal = Counter([re.search(r"Wanted: one (\w+)", board)[1]])
-        assert self.fits(self.start)
+        assert not self.overflows(self.start)
 
-    def fits(self, held):
-        return all(sum(held[gift] for gift in kinds) <= limit for limit, kinds in self.rooms)
+    def overflows(self, held):
+        """Returns the load and the limit of each room that's too full, by its name."""
+        return {
+            name: (load, limit)
+            for name, (limit, kinds) in self.rooms.items()
+            if (load := sum(held[gift] for gift in kinds)) > limit
+        }
 
     @remembered
     def moves(self, held):
         owned = {n: held - sent + reply for n, (sent, reply) in self.book.items() if sent <= held}
-        return {number: after for number, after in owned.items() if self.fits(after)}
+        return {number: after for number, after in owned.items() if not self.overflows(after)}
 
     @remembered
     def solve(self, held):
@@ -111,6 +133,22 @@ class Palace:
             if frozenset(held.items()) not in seen:
                 seen.add(frozenset(held.items()))
                 waiting.extend((after, route + [n]) for n, after in self.moves(held).items())
+        return None
+
+    def detour(self):
+        """Returns a win that takes a few exchanges more than the fewest. Most palaces have none."""
+        fewest = len(self.solve(self.start))
+        positions = [(self.start, [])]
+        for _ in range(fewest + 10):
+            positions = {
+                frozenset(after.items()): (after, route + [n])
+                for held, route in positions
+                for n, after in self.moves(held).items()
+                if held != self.goal
+            }.values()
+            for held, route in positions:
+                if held == self.goal and len(route) > fewest:
+                    return route
         return None
 
 
@@ -197,6 +235,11 @@ def check_board(palace, held, hints, board):
     starred = [int(n) for n in re.findall(r"(?m)^\* (\d+)", board)]
     assert starred == list(palace.moves(held)), board
 
+    marks = dict(re.findall(r"(?m)^  (\d+) .* overflows (.*)", board))
+    for n, (sent, reply) in palace.book.items():
+        too_full = palace.overflows(held - sent + reply) if sent <= held else {}
+        assert marks.get(str(n)) in (too_full or [None]), board
+
     shown, stuck, _ = board.partition("There's nothing left that you can send.")
     assert bool(stuck) == (not starred), board
     for hint, reminder in zip(hints, shown.split("\nHint: ")[1:], strict=True):
@@ -214,6 +257,44 @@ def check_nudge(palace, trail):
         assert left == len(route) == 1 + len(palace.solve(palace.moves(trail[-1])[number]))
 
 
+def send(palace, held, entry, rng):
+    """Names an exchange by its number or its gifts, and returns the answer once it's checked."""
+    sent, reply = palace.book[entry]
+    shuffled = rng.sample(list(sent.elements()), sent.total())
+    answer = say(rng.choice([str(entry), "send " + " and ".join(shuffled)]))
+    after = palace.moves(held).get(entry)
+    if after is not None:
+        went, came = read(r"You send (.*?), and receive (.*?)\..*", answer)
+        assert (spoken_gifts(went), spoken_gifts(came)) == (sent, reply), answer
+    elif sent <= held:
+        load, room, limit = read(
+            r"Her reply would make (\d+) gifts in the (.*), which holds (\d+)\. Nothing is sent\.",
+            answer,
+        )
+        assert palace.overflows(held - sent + reply).get(room) == (int(load), int(limit)), answer
+    else:
+        needed, owned = read(r"That takes (.*), and you have (.*)\. Nothing is sent\.", answer)
+        [(gift, count)] = spoken_gifts(needed).items()
+        assert count == sent[gift] > held[gift], answer
+        assert dict(spoken_gifts(owned)) == {gift: held[gift]}, answer
+
+    assert ("You won" in answer) == (after == palace.goal), answer
+    return answer
+
+
+def win(palace, hints, route, rng):
+    """Restarts and follows a route to its end. Returns the verdict on it."""
+    held, answer = palace.start, say("restart")
+    for entry in route:
+        check_board(palace, held, hints, answer)
+        answer = send(palace, held, entry, rng)
+        held = palace.moves(held)[entry]
+
+    [wanted] = palace.goal
+    pattern = rf".* One {wanted}, .* You won in {len(route)} exchanges\. (.*) Type next .*"
+    return read(pattern, answer)[0]
+
+
 def play(number):
     rng = random.Random(number)
     palace = Palace(say(f"palace {number}"))
@@ -221,9 +302,7 @@ def play(number):
     for turn in range(30):
         entry = rng.choice(list(palace.book))
         after = palace.moves(trail[-1]).get(entry)
-        answer = say(str(entry))
-        assert ("Nothing is sent" in unwrapped(answer)) == (after is None), answer
-        assert ("You won" in answer) == (after == palace.goal), answer
+        answer = send(palace, trail[-1], entry, rng)
         if after is not None:
             trail.append(after)
             if after != palace.goal:
@@ -239,12 +318,11 @@ def play(number):
 
     assert "no more to tell" in say("hint")
 
-    held, answer = palace.start, say("restart")
     route = palace.solve(palace.start)
-    for entry in route:
-        check_board(palace, held, hints, answer)
-        held, answer = palace.moves(held)[entry], say(str(entry))
-    assert f"You won in {len(route)} exchanges. It can't be done in fewer." in answer, answer
+    assert number < 9 or len(route) in LENGTHS[(number - 9) % 3], (number, route)
+    assert win(palace, hints, route, rng) == "It can't be done in fewer.", number
+    if detour := palace.detour():
+        assert win(palace, hints, detour, rng) == f"It can be done in {len(route)}.", number
 
 
 say("look")  # This reads past the greeting, which has a board of its own.
