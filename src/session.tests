@@ -76,7 +76,7 @@ test "a win that took one exchange too many is told the fewest" {
 
 test "nothing more is sent or hinted after a win" {
   expect last_answer(["1", "2", "3", "1", "4", "1"]).starts_with("You have what you wanted.")
-  expect last_answer(["1", "2", "3", "1", "4", "hint"]).ends_with("You've won.")
+  expect last_answer(["1", "2", "3", "1", "4", each("hint", "nudge")]).ends_with("You've won.")
 }
 
 test "undo and restart still work after a win" {
@@ -101,6 +101,7 @@ test "moving to a palace starts it afresh" {
 }
 
 test "a palace that doesn't exist leaves the game as it was" {
-  expect last_answer(["1", "palace 0", "look"]) == last_answer(["1", "look"])
+  expect last_answer(["1", each("palace 0", "palace x", "palace 9223372036854775808"), "look"])
+    == last_answer(["1", "look"])
   expect last_answer(["palace {Int.max_value()}", "next"]) == "There are, at last, no more palaces."
 }

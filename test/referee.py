@@ -331,3 +331,4 @@ for number in [*range(1, 201), 2**63 - 1]:
 
 program.stdin.close()
 assert program.wait() == 0
+assert not unheard, unheard
