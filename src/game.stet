@@ -94,6 +94,7 @@ pub fn Game.nudge(self) -> Nudge? {
   }
 
   for count in 1..@history.size {
+    // Undoing any fewer would still leave a dead end.
     invariant every fewer in 0..count { is_dead_end(@puzzle(), @hoard_after_undoing(fewer)) }
 
     earlier = @history[@history.size - count - 1].after

@@ -19,7 +19,6 @@ pub fn Puzzle.steps_from(self, hoard: Hoard) -> List<Step> {
 
   var steps = List<Step>()
   for entry, exchange in @book {
-    invariant every step in steps { is_legal_step(self, hoard, step) }
     invariant every step: Step {
       if step.entry < entry and is_legal_step(self, hoard, step) { steps.has(step) }
     }

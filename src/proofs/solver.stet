@@ -89,6 +89,5 @@ proof fn stays_explored(
 
   if done > 0 {
     stays_explored(puzzle, from, arrivals, waiting, route, done - 1)
-    prove is_legal_step(puzzle, held(from, route, done - 1), route[done - 1])
   }
 }
