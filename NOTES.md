@@ -19,6 +19,11 @@
    of every way to win.
 6. I win when I hold one wanted gift and nothing else, and at no other time.
 7. Undo puts everything back exactly as it was.
+8. A line that I type makes no exchange but the one that it names. A hint, a nudge, a look or a line
+   that isn't understood leaves my game as it was.
+9. A nudge never lies, and nor does the verdict on a win: "it can't be done" means that there's no
+   way, and the lengths that they give are the shortest.
+10. The same number always gives me the same palace, in this version and in every later one.
 
 ## Other rules that a player would notice
 - Every gift takes one place, and each kind belongs in one room, which it may share with other kinds.
@@ -30,6 +35,6 @@
   palace, even the same one, starts it afresh with no hints.
 - The game says when nothing can be sent. It only tells of other dead ends by a hint or a nudge.
 - After a win, nothing more is sent or hinted, but undo and restart still work.
-- No palace is locked, and nothing is saved. The same number always gives the same palace.
+- No palace is locked, and nothing is saved.
 - Invented palaces go short, medium and long in turn: 8 to 11 exchanges, 11 to 15, and 16 to 22.
 - Case doesn't matter, a blank line shows the board, and the end of input quits.
