@@ -42,6 +42,12 @@ test "a line that names no exchange leaves the game as it was" {
   expect session.game == before and not session.is_over
 }
 
+// The Dower House begins with five teapots, and its book has entries for one and for three.
+test "the teapots aren't one teapot" {
+  expect last_answer(["palace 2", each("send the teapots", "teapots"), "look"])
+    == last_answer(["palace 2", "look"])
+}
+
 test "a refusal gives its reason" {
   expect last_answer(["1", "1"])
     == "That takes two peacocks, and you have a peacock. Nothing is sent."
