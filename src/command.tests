@@ -50,3 +50,63 @@ test "the game's own wording reads back" (sent: Hoard) {
 test "no line causes a panic" (line: Text) {
   _ = parse(line) catch _mistake { return }
 }
+
+// Lists of gifts are drawn from their parts, so that what each means is known without reading it.
+type Spelled = Int where 0 <= it <= 10
+type Dozens = Int where 0 <= it <= 60
+type Lead = bare | the | article | spelled(Spelled) | digits(Dozens) | vague(Vague)
+type Vague = some_of | both | every_one | several
+
+table Joiner | text: Str {
+  word       | " and "
+  comma      | ", "
+  plus       | " + "
+  oxford     | ", and "
+  tight      | ","
+}
+
+data Phrase { lead: Lead, gift: Gift, is_plural: Bool, joiner: Joiner }
+
+fn Phrase.text(self) -> Text {
+  lead: Text = match @lead {
+    :bare => ""
+    :the => "the "
+    :article => "{@gift.article} "
+    :spelled(count) => "{english.number(count)} "
+    :digits(count) => "{count} "
+    :vague(:some_of) => "some "
+    :vague(:both) => "both "
+    :vague(:every_one) => "all "
+    :vague(:several) => "several "
+  }
+
+  "{lead}{if @is_plural { @gift.plural } else { @gift.name }}"
+}
+
+// Returns none if the phrase leaves open how many are meant.
+fn Phrase.count(self) -> Int? {
+  match @lead {
+    :spelled(count) => count
+    :digits(count) => count
+    :article => 1
+    :bare | :the if not @is_plural => 1
+    else => none
+  }
+}
+
+type Phrases = List<Phrase> where 1 <= it.size <= 4
+
+test "a list sends just the gifts that it names, and none unless it says how many" (list: Phrases) {
+  var line: Text = each("", "send "), named = List<Gift>()
+  for index, phrase in list {
+    if index > 0 { line.add(phrase.joiner.text) }
+    line.add(phrase.text())
+    if phrase.count() is some(count) { named += List.filled(count, phrase.gift) }
+  }
+
+  if named.is_empty() or list.any(phrase => phrase.count() is none) {
+    expect parse(line) fails _
+  } else {
+    expect parse(line) == :send_gifts(Hoard.of(named))
+  }
+}
