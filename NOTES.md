@@ -8,6 +8,8 @@
   count as free.
 - **Does "every palace has a solution" hold in the middle of play?** Only from the start. A player
   can reach a dead end, and can always undo out of it.
+- **Should "send the peacocks" send all that the player has?** We don't guess, and ask for a number.
+  It could mean all of them, or as many as an entry in the book takes.
 
 ## Rules that must always hold
 1. An exchange takes away exactly the gifts that the book lists, and brings exactly the listed reply.
@@ -29,6 +31,7 @@
 - Every gift takes one place, and each kind belongs in one room, which it may share with other kinds.
 - The same gifts never have two entries in a book, so naming the gifts names one exchange. They have
   to match an entry exactly, and one line makes at most one exchange.
+- A plural needs its number: "the two peacocks" is two, and "the peacocks" sends nothing.
 - A palace has at most three hints, each about a different exchange, simplest first. They're free.
 - A hint's quantity is a count with weights, its parity, or its remainder on dividing by 3.
 - A revealed hint stays on the board and follows the game, through undo and restart. Going to a

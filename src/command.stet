@@ -16,7 +16,7 @@ pub type Command =
   | help
   | quit
 
-pub type Mistake = not_understood | too_many(Gift)
+pub type Mistake = not_understood | uncounted(Gift) | too_many(Gift)
 
 const separators = ascii_set(" \t,+")
 
@@ -50,9 +50,12 @@ fn parse_sending(words: [Str]) -> Command {
   var sent = Hoard {}, rest = words
   while not rest.is_empty() {
     if rest[0] == "and" { rest = rest[1..] }
+    if rest.first() is some("the") { rest = rest[1..] }
     count = rest.first().map(word => parse_count(word)) else fail Mistake.not_understood
     if count is not none { rest = rest[1..] }
-    gift = parse_gift(rest.first() else fail Mistake.not_understood)
+    name = rest.first() else fail Mistake.not_understood
+    gift = parse_gift(name)
+    if count is none and name == gift.plural { fail Mistake.uncounted(gift) }
     rest = rest[1..]
 
     edit total = sent.counts[Int(gift)]
@@ -64,7 +67,7 @@ fn parse_sending(words: [Str]) -> Command {
 }
 
 fn parse_count(word: Str) -> Size? {
-  if word is "a" | "an" | "the" { return 1 }
+  if word is "a" | "an" { return 1 }
   Size.of(try (word.to_int() else english.number_words.find(word)))
 }
 

@@ -26,6 +26,7 @@ test "gifts can be named in several ways" {
   line = each(
     "send two peacocks and a giraffe",
     "1 giraffe + 2 peacocks",
+    "the giraffe and the two peacocks",
     "peacock, peacock, and the giraffe",
   )
   expect parse(line) == :send_gifts(Hoard.of([:peacock, :peacock, :giraffe]))

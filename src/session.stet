@@ -58,6 +58,7 @@ pub fn Session.respond(edit self, line: Str) -> List<Text> {
   order = command.parse(line) catch mistake {
     return match mistake {
       :not_understood => ["The footman looks blank. Type an exchange's number, or help."]
+      :uncounted(gift) => ["The footman won't guess. Give a number, as in two {gift.plural}."]
       :too_many(gift) => ["The Book has no entry for so many {gift.plural}."]
     }
   }

@@ -46,6 +46,8 @@ test "a line that names no exchange leaves the game as it was" {
 test "the teapots aren't one teapot" {
   expect last_answer(["palace 2", each("send the teapots", "teapots"), "look"])
     == last_answer(["palace 2", "look"])
+  expect last_answer(["palace 2", "send the teapots"])
+    == "The footman won't guess. Give a number, as in two teapots."
 }
 
 test "a refusal gives its reason" {
