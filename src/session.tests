@@ -50,6 +50,11 @@ test "the teapots aren't one teapot" {
     == "The footman won't guess. Give a number, as in two teapots."
 }
 
+// A giraffe and a fountain are exchange 2, and a giraffe alone is exchange 5.
+test "a no before a comma doesn't leave out the gift that follows" {
+  expect last_answer(["1", "no, fountain and giraffe", "look"]) == last_answer(["1", "look"])
+}
+
 test "a refusal gives its reason" {
   expect last_answer(["1", "1"])
     == "That takes two peacocks, and you have a peacock. Nothing is sent."
