@@ -55,7 +55,16 @@ test "no line causes a panic" (line: Text) {
 // Lists of gifts are drawn from their parts, so that what each means is known without reading it.
 type Spelled = Int where 0 <= it <= 10
 type Dozens = Int where 0 <= it <= 60
-type Lead = bare | the | article | spelled(Spelled) | digits(Dozens) | vague(Vague)
+
+type Lead =
+  | bare
+  | the
+  | article
+  | spelled(Spelled)
+  | digits(Dozens)
+  | vague(Vague)
+  | stray(Spelled, is_spelled: Bool, Joiner)  // a number that's an item of its own, as in "2, harp"
+
 type Vague = some_of | both | every_one | several
 
 table Joiner | text: Str {
@@ -79,6 +88,8 @@ fn Phrase.text(self) -> Text {
     :vague(:both) => "both "
     :vague(:every_one) => "all "
     :vague(:several) => "several "
+    :stray(count, true, joiner) => "{english.number(count)}{joiner.text}"
+    :stray(count, false, joiner) => "{count}{joiner.text}"
   }
 
   "{lead}{if @is_plural { @gift.plural } else { @gift.name }}"
