@@ -32,6 +32,8 @@
 - The same gifts never have two entries in a book, so naming the gifts names one exchange. They have
   to match an entry exactly, and one line makes at most one exchange.
 - A plural needs its number: "the two peacocks" is two, and "the peacocks" sends nothing.
+- A number counts the gift right after it. A comma or a plus in between, as in "2, peacock", isn't
+  understood.
 - A palace has at most three hints, each about a different exchange, simplest first. They're free.
 - A hint's quantity is a count with weights, its parity, or its remainder on dividing by 3.
 - A revealed hint stays on the board and follows the game, through undo and restart. Going to a

@@ -19,6 +19,7 @@ pub type Command =
 pub type Mistake = not_understood | uncounted(Gift) | too_many(Gift)
 
 const separators = ascii_set(" \t,+")
+const list_marks = ascii_set(",+")
 
 pub fn parse(line: Str) -> Command {
   // A line of digits is read as that number.
@@ -27,8 +28,7 @@ pub fn parse(line: Str) -> Command {
   }
 
   lowered = line.lower_ascii()
-  words = lowered.split_in(separators).filter(word => not word.is_empty())
-  match words {
+  match words_in(lowered) {
     [] | ["look" | "l"] => :look
     ["undo" | "u"] => :undo
     ["restart"] => :restart
@@ -39,15 +39,27 @@ pub fn parse(line: Str) -> Command {
     ["palace", number] => :visit(number.to_int() else fail Mistake.not_understood)
     ["help" | "?"] => :help
     ["quit" | "q" | "exit"] => :quit
-    ["send", ..] => parse_sending(words[1..])
-    else => parse_sending(words)
+    ["send", ..] => parse_sending(lowered.trim_chars(separators).trim_prefix("send"))
+    else => parse_sending(lowered)
   }
 }
 
-fn parse_sending(words: [Str]) -> Command {
-  if words is [word] and word.to_int() is some(number) { return :send_number(number) }
+fn words_in(text: Str) -> List<Str> {
+  text.split_in(separators).filter(word => not word.is_empty())
+}
 
-  var sent = Hoard {}, rest = words
+fn parse_sending(text: Str) -> Command {
+  if words_in(text) is [word] and word.to_int() is some(number) { return :send_number(number) }
+
+  // Each item is read by itself, so that a number can't count a gift beyond its comma.
+  var sent = Hoard {}
+  for item in text.split_in(list_marks) { add_gifts(edit sent, words_in(item)) }
+  if sent.size() == 0 { fail Mistake.not_understood }
+  :send_gifts(sent)
+}
+
+fn add_gifts(edit sent: Hoard, words: [Str]) {
+  var rest = words
   while not rest.is_empty() {
     if rest[0] == "and" { rest = rest[1..] }
     if rest.first() is some("the") { rest = rest[1..] }
@@ -61,9 +73,6 @@ fn parse_sending(words: [Str]) -> Command {
     edit total = sent.counts[Int(gift)]
     total = u8.of(i128(total) + (count else 1)) else fail Mistake.too_many(gift)
   }
-
-  if sent.size() == 0 { fail Mistake.not_understood }
-  :send_gifts(sent)
 }
 
 fn parse_count(word: Str) -> Size? {

@@ -27,6 +27,7 @@ test "gifts can be named in several ways" {
     "send two peacocks and a giraffe",
     "1 giraffe + 2 peacocks",
     "the giraffe and the two peacocks",
+    "  Send, 2 peacocks, 0 fountains, 1 giraffe,",
     "peacock, peacock, and the giraffe",
   )
   expect parse(line) == :send_gifts(Hoard.of([:peacock, :peacock, :giraffe]))
