@@ -60,6 +60,7 @@ test "a refusal gives its reason" {
     == "That takes two peacocks, and you have a peacock. Nothing is sent."
   expect last_answer(["three peacocks"])
     == "The Book has no entry for three peacocks. It simply isn't done."
+  expect last_answer(["257 giraffes"]) == "The Book has no entry for so many giraffes."
   expect last_answer([each("0", "6", "-1")]) == "The Book's exchanges are numbered 1 to 5."
 }
 
@@ -73,6 +74,11 @@ test "a dead end is pointed out, and undo leads out of it" {
   expect last_answer(["5", "1", "nudge"]).ends_with("Undo 2 exchanges.")
   expect last_answer(["5", "1", "undo", "undo", "look"]) == last_answer(["look"])
   expect last_answer(["5", "1", "restart", "undo"]) == "There's nothing to undo."
+}
+
+test "undo names the exchange that it takes back" {
+  expect last_answer(["5", "1", "undo"]).starts_with("Exchange 1 is agreed never")
+  expect last_answer(["5", "1", "undo", "undo"]).starts_with("Exchange 5 is agreed never")
 }
 
 test "a nudge names the next exchange, and how many are left" {
