@@ -19,7 +19,7 @@ const introduction = """
   """
 
 const help = """
-  2, or send two peacocks   make an exchange, by its number or by its gifts
+  1, or send two peacocks   make an exchange, by its number or by its gifts
   undo, restart             take back one exchange, or all of them
   hint                      learn a hidden quantity that most exchanges keep
   nudge                     be told the next move

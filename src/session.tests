@@ -19,6 +19,11 @@ test "an exchange's gifts do the same as its number" {
   expect by_gifts == by_number
 }
 
+test "the help's example names one exchange of the first palace" {
+  expect last_answer(["help"]).starts_with("1, or send two peacocks ")
+  expect last_answer(["1"]) == last_answer(["send two peacocks"])
+}
+
 test "a line that names no exchange leaves the game as it was" {
   var session = Session()
   _ = session.respond("1")
