@@ -1,4 +1,7 @@
 // Gives every palace a number. The first few are the tales, and the rest are invented on demand.
+//
+// A ledger knows a palace only by its number, so all that decides a number's palace is frozen: the
+// tales, the recipes, the generator, the solver's choice of route and the search for hints.
 import random
 import ./generator { Recipe }
 import ./palace { Palace }

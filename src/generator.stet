@@ -1,5 +1,7 @@
 // Invents palaces. It drafts a book at random, works backward from the goal to find every start
 // that can be won, and keeps the draft only if one of those makes a good puzzle.
+//
+// Its results are frozen, since ledgers depend on them (see campaign.stet).
 import random { Rng }
 import ./etiquette { Exchange, Limits }
 import ./gifts { Gift, Hoard, Room }

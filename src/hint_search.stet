@@ -1,4 +1,6 @@
 // Finds the hints that are easiest to count in one's head.
+//
+// Its results are frozen. The generator consults it, and a ledger only counts the revealed hints.
 import ./etiquette { Exchange }
 import ./gifts { Gift, gift_kinds }
 import ./hint { Hint, is_true }

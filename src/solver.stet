@@ -1,4 +1,6 @@
 // Finds the shortest way to win.
+//
+// Its choice among equally short routes is frozen, since the generator judges a draft by that one.
 part proofs/solver
 
 import ./gifts { Hoard }
