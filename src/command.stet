@@ -7,6 +7,7 @@ pub type Command =
   | send_gifts(Hoard)
   | undo
   | restart
+  | moves
   | hint
   | nudge
   | next
@@ -32,6 +33,7 @@ pub fn parse(line: Str) -> Command {
     [] | ["look" | "l"] => :look
     ["undo" | "u"] => :undo
     ["restart"] => :restart
+    ["moves"] => :moves
     ["hint" | "h"] => :hint
     ["nudge"] => :nudge
     ["next"] => :next

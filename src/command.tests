@@ -8,6 +8,7 @@ test parse {
   "undo"      => :undo
   "u"         => :undo
   "restart"   => :restart
+  "moves"     => :moves
   "hint"      => :hint
   "h"         => :hint
   "nudge"     => :nudge

@@ -21,6 +21,7 @@ const introduction = """
 const help = """
   1, or send two peacocks   make an exchange, by its number or by its gifts
   undo, restart             take back one exchange, or all of them
+  moves                     list the exchanges that you've made here
   hint                      learn a hidden quantity that most exchanges keep
   nudge                     be told the next move
   next, palace 5, palaces   move on, go to any palace, or list them
@@ -85,6 +86,7 @@ fn Session.obey(edit self, order: Command) -> List<Text> {
       @game.restart()
       @with_board("Everything is carried back to where it began.")
     }
+    :moves => @moves()
     :hint => @reveal_hint()
     :nudge => @nudge()
     :next => @visit(@number.checked_add(1) else return ["There are, at last, no more palaces."])
@@ -129,6 +131,11 @@ fn Session.explain(self, entry: Entry, refusal: Refusal) -> Text {
   }
 
   "{reason} Nothing is sent."
+}
+
+fn Session.moves(self) -> List<Text> {
+  if @game.history.is_empty() { return ["Nothing has been sent."] }
+  paragraph("So far: {@game.history.map(step => "{step.entry + 1}").join(" ")}.")
 }
 
 fn Session.reveal_hint(edit self) -> List<Text> {
@@ -233,7 +240,7 @@ spec fn is_obeyed(order: Command, before: Session, after: Session) -> Bool {
     :next if before.number < Int.max_value() => is_fresh(after, before.number + 1)
     :visit(number) if number >= 1 => is_fresh(after, number)
     :next | :visit(_) => after == before
-    :nudge | :palaces | :look | :help => after == before
+    :moves | :nudge | :palaces | :look | :help => after == before
     :quit => after == Session { ..before, is_over: true }
   }
 }

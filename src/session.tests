@@ -32,6 +32,7 @@ test "a line that names no exchange leaves the game as it was" {
     each(
       "hint",
       "nudge",
+      "moves",
       "look",
       "",
       "help",
@@ -84,6 +85,12 @@ test "a dead end is pointed out, and undo leads out of it" {
 test "undo names the exchange that it takes back" {
   expect last_answer(["5", "1", "undo"]).starts_with("Exchange 1 is agreed never")
   expect last_answer(["5", "1", "undo", "undo"]).starts_with("Exchange 5 is agreed never")
+}
+
+test "moves lists the exchanges that stand" {
+  expect last_answer(["moves"]) == "Nothing has been sent."
+  expect last_answer(["1", "1", "2", "3", "moves"]) == "So far: 1 2 3."
+  expect last_answer(["1", "2", "undo", "moves"]) == "So far: 1."
 }
 
 test "a nudge names the next exchange, and how many are left" {
