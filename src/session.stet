@@ -5,10 +5,9 @@ import ./command { Command }
 import ./english { paragraph }
 import ./etiquette { Refusal, is_allowed, is_outcome }
 import ./game { Game }
-import ./hint { Hint, is_true }
-import ./hint_search
 import ./hint_text
 import ./letters
+import ./page { Page }
 import ./puzzle { Entry, Step, is_shortest_win }
 import ./tales
 
@@ -30,21 +29,17 @@ const help = """
   """
 
 pub type Session {
-  number: campaign.Number,
-  title: Text,
-  story: Text,
-  game: Game,
-  hints: List<Hint> = [],  // These are the ones that have been revealed.
+  page: Page,  // This is the palace that's being played.
+  other_pages: Map<campaign.Number, Page> = Map(),
   pub readonly is_over: Bool = false,
 }
-  // Every hint on show is true of the palace that's being played.
-  claim every shown in @hints { is_true(shown, @game.palace.puzzle.book) }
+  // A palace has only one page.
+  claim every number, other in @other_pages { other.number == number and number != @page.number }
 
 pub fn Session.new(number: campaign.Number = 1) -> Session {
-  claim is_fresh(result, number)
+  claim result.page == Page(number) and result.other_pages.is_empty() and not result.is_over
 
-  chapter = campaign.chapter(number)
-  Session { number, title: chapter.title, story: chapter.story, game: Game(chapter.palace) }
+  Session { page: Page(number) }
 }
 
 pub fn Session.greeting(self) -> List<Text> {
@@ -70,7 +65,7 @@ pub fn Session.respond(edit self, line: Str) -> List<Text> {
 fn Session.obey(edit self, order: Command) -> List<Text> {
   claim is_obeyed(order, old self, self)
 
-  book = @game.puzzle().book
+  book = @page.game.puzzle().book
   match order {
     :send_number(number) if 1 <= number <= book.size => @send(number - 1)
     :send_number(_) => ["The Book's exchanges are numbered 1 to {book.size}."]
@@ -78,18 +73,19 @@ fn Session.obey(edit self, order: Command) -> List<Text> {
       some(entry) => @send(entry)
       none => paragraph("The Book has no entry for {english.hoard(sent)}. It simply isn't done.")
     }
-    :undo => match @game.undo() {
+    :undo => match @page.undo() {
       some(entry) => @with_board("Exchange {entry + 1} is agreed never to have happened.")
       none => ["There's nothing to undo."]
     }
     :restart => {
-      @game.restart()
+      @page.restart()
       @with_board("Everything is carried back to where it began.")
     }
     :moves => @moves()
     :hint => @reveal_hint()
     :nudge => @nudge()
-    :next => @visit(@number.checked_add(1) else return ["There are, at last, no more palaces."])
+    :next =>
+      @visit(@page.number.checked_add(1) else return ["There are, at last, no more palaces."])
     :visit(number) => @visit(number)
     :palaces => palace_list()
     :look => @look()
@@ -102,31 +98,31 @@ fn Session.obey(edit self, order: Command) -> List<Text> {
 }
 
 fn Session.send(edit self, entry: Entry) -> List<Text> {
-  require entry < @game.puzzle().book.size
+  require entry < @page.game.puzzle().book.size
   claim is_sent_if_allowed(entry, old self, self)
 
-  if @game.is_won() {
+  if @page.game.is_won() {
     return ["You have what you wanted. Don't start her off again."]
   }
 
-  @game.send(entry) catch refusal { return paragraph(@explain(entry, refusal)) }
-  exchange = @game.puzzle().book[entry]
+  @page.send(entry) catch refusal { return paragraph(@explain(entry, refusal)) }
+  exchange = @page.game.puzzle().book[entry]
   news = "You send {english.hoard(exchange.sent)}, and receive {english.hoard(exchange.reply)}."
-  card = letters.card(exchange.reply, @game.history.size)
+  card = letters.card(exchange.reply, @page.game.history.size)
   paragraph(news) + @with_board(card)
 }
 
 fn Session.explain(self, entry: Entry, refusal: Refusal) -> Text {
-  exchange = @game.puzzle().book[entry]
+  exchange = @page.game.puzzle().book[entry]
   reason = match refusal {
     :not_owned(gift) => {
       needed = english.amount(gift, exchange.sent.count(gift))
-      "That takes {needed}, and you have {english.amount(gift, @game.hoard().count(gift))}."
+      "That takes {needed}, and you have {english.amount(gift, @page.game.hoard().count(gift))}."
     }
     :overflows(room) => {
-      load = exchange.load_after(@game.hoard(), room)
+      load = exchange.load_after(@page.game.hoard(), room)
       "Her reply would make {load} gifts in the {room.title}, which holds "
-        + "{@game.puzzle().limits.limit(room)}."
+        + "{@page.game.puzzle().limits.limit(room)}."
     }
   }
 
@@ -134,27 +130,24 @@ fn Session.explain(self, entry: Entry, refusal: Refusal) -> Text {
 }
 
 fn Session.moves(self) -> List<Text> {
-  if @game.history.is_empty() { return ["Nothing has been sent."] }
-  paragraph("So far: {@game.history.map(step => "{step.entry + 1}").join(" ")}.")
+  if @page.game.history.is_empty() { return ["Nothing has been sent."] }
+  paragraph("So far: {@page.game.history.map(step => "{step.entry + 1}").join(" ")}.")
 }
 
 fn Session.reveal_hint(edit self) -> List<Text> {
-  if @game.is_won() {
+  if @page.game.is_won() {
     return ["The Royal Mathematician has gone to lunch. You've won."]
   }
 
-  puzzle = @game.puzzle()
-  hints = hint_search.hints_for(puzzle)
-  next = hints.get(@hints.size)
+  (next, total) = @page.reveal_hint()
     else return ["The Royal Mathematician has no more to tell. Type nudge for the next move."]
-  @hints.push(next)
 
-  var lines: List<Text> = ["The Royal Mathematician whispers (hint {@hints.size} of {hints.size}):"]
-  lines + paragraph(hint_text.explanation(next, puzzle, @game.hoard()))
+  var lines: List<Text> = ["The Royal Mathematician whispers (hint {@page.hints.size} of {total}):"]
+  lines + paragraph(hint_text.explanation(next, @page.game.puzzle(), @page.game.hoard()))
 }
 
 fn Session.nudge(self) -> List<Text> {
-  paragraph(match @game.nudge() {
+  paragraph(match @page.nudge() {
     some(:send(entry, remaining)) =>
       "The chamberlain coughs: \"Exchange {entry + 1}, ma'am.\" You can finish in {remaining}."
     some(:undo(count)) => "The chamberlain sighs: \"It can't be done from here, ma'am.\" "
@@ -164,8 +157,16 @@ fn Session.nudge(self) -> List<Text> {
 }
 
 fn Session.visit(edit self, number: Int) -> List<Text> {
-  self = Session(campaign.Number.of(number) else return ["The palaces are numbered from 1."])
+  @turn_to(campaign.Number.of(number) else return ["The palaces are numbered from 1."])
   @arrival()
+}
+
+fn Session.turn_to(edit self, number: campaign.Number) {
+  claim is_turned_to(number, old self, self)
+
+  if number == @page.number { return }
+  left = replace(edit @page, @other_pages.swap_remove(number) else Page(number))
+  if not left.is_blank() { @other_pages[left.number] = left }
 }
 
 fn palace_list() -> List<Text> {
@@ -175,21 +176,21 @@ fn palace_list() -> List<Text> {
 }
 
 fn Session.arrival(self) -> List<Text> {
-  var lines: List<Text> = ["== Palace {@number}: {@title} =="]
-  lines + @with_board(@story)
+  var lines: List<Text> = ["== Palace {@page.number}: {@page.title} =="]
+  lines + @with_board(@page.story)
 }
 
 fn Session.with_board(self, news: Str) -> List<Text> { paragraph(news) + [""] + @look() }
 
 fn Session.look(self) -> List<Text> {
-  if @game.is_won() { return @victory() }
+  if @page.game.is_won() { return @victory() }
 
-  var lines = board.draw(@game)
-  for shown in @hints {
-    lines += paragraph("Hint: {hint_text.reminder(shown, @game.puzzle(), @game.hoard())}")
+  var lines = board.draw(@page.game)
+  for shown in @page.hints {
+    lines += paragraph("Hint: {hint_text.reminder(shown, @page.game.puzzle(), @page.game.hoard())}")
   }
 
-  if @game.puzzle().steps_from(@game.hoard()).is_empty() {
+  if @page.game.puzzle().steps_from(@page.game.hoard()).is_empty() {
     lines.push("There's nothing left that you can send. Type undo or restart.")
   }
 
@@ -198,8 +199,8 @@ fn Session.look(self) -> List<Text> {
 
 fn Session.victory(self) -> List<Text> {
   [
-    "*** One {@game.puzzle().wanted.name}, and not another thing in the palace. ***",
-    "You won in {@game.history.size.with_noun("exchange")}. {verdict(@game)}",
+    "*** One {@page.game.puzzle().wanted.name}, and not another thing in the palace. ***",
+    "You won in {@page.game.history.size.with_noun("exchange")}. {verdict(@page.game)}",
     "Type next for another palace.",
   ]
 }
@@ -220,8 +221,8 @@ fn verdict(game: Game) -> Text {
 
 // What each command does to a session, and all that it does.
 spec fn is_obeyed(order: Command, before: Session, after: Session) -> Bool {
-  book = before.game.palace.puzzle.book
-  history = before.game.history
+  book = before.page.game.palace.puzzle.book
+  history = before.page.game.history
   match order {
     :send_number(number) if 1 <= number <= book.size =>
       is_sent_if_allowed(number - 1, before, after)
@@ -231,14 +232,16 @@ spec fn is_obeyed(order: Command, before: Session, after: Session) -> Bool {
       }
     :send_number(_) | :send_gifts(_) => after == before
     :undo => only_history_differs(before, after)
-      and after.game.history == history[..max(history.size - 1, 0)]
-    :restart => only_history_differs(before, after) and after.game.history.is_empty()
-    :hint => after.game == before.game
+      and after.page.game.history == history[..max(history.size - 1, 0)]
+    :restart => only_history_differs(before, after) and after.page.game.history.is_empty()
+    :hint => after.page.game == before.page.game
       and is_same_visit(before, after)
-      and before.hints.is_prefix_of(after.hints)
-      and after.hints.size <= before.hints.size + (if before.game.is_won() { 0 } else { 1 })
-    :next if before.number < Int.max_value() => is_fresh(after, before.number + 1)
-    :visit(number) if number >= 1 => is_fresh(after, number)
+      and before.page.hints.is_prefix_of(after.page.hints)
+      and after.page.hints.size
+        <= before.page.hints.size + (if before.page.game.is_won() { 0 } else { 1 })
+    :next if before.page.number < Int.max_value() =>
+      is_turned_to(before.page.number + 1, before, after)
+    :visit(number) if number >= 1 => is_turned_to(number, before, after)
     :next | :visit(_) => after == before
     :moves | :nudge | :palaces | :look | :help => after == before
     :quit => after == Session { ..before, is_over: true }
@@ -247,33 +250,41 @@ spec fn is_obeyed(order: Command, before: Session, after: Session) -> Bool {
 
 // Just that exchange is made, once, unless the rules refuse it or the game is already won.
 spec fn is_sent_if_allowed(entry: Int, before: Session, after: Session) -> Bool {
-  puzzle = before.game.palace.puzzle
+  puzzle = before.page.game.palace.puzzle
   exchange = puzzle.book.get(entry) else return false
-  if before.game.is_won() or not is_allowed(exchange, before.game.hoard(), puzzle.limits) {
+  if before.page.game.is_won()
+      or not is_allowed(exchange, before.page.game.hoard(), puzzle.limits) {
     return after == before
   }
 
   only_history_differs(before, after)
-    and after.game.history == before.game.history + [Step { entry, after: after.game.hoard() }]
-    and is_outcome(exchange, before.game.hoard(), after.game.hoard())
+    and after.page.game.history
+      == before.page.game.history + [Step { entry, after: after.page.game.hoard() }]
+    and is_outcome(exchange, before.page.game.hoard(), after.page.game.hoard())
 }
 
 spec fn only_history_differs(before: Session, after: Session) -> Bool {
-  is_same_visit(before, after) and after.hints == before.hints
+  is_same_visit(before, after) and after.page.hints == before.page.hints
 }
 
+// The player is still in the same palace, and no other has changed.
 spec fn is_same_visit(before: Session, after: Session) -> Bool {
-  after.number == before.number
-    and after.title == before.title
-    and after.story == before.story
-    and after.game.palace == before.game.palace
+  after.page.number == before.page.number
+    and after.page.title == before.page.title
+    and after.page.story == before.page.story
+    and after.page.game.palace == before.page.game.palace
+    and identical(after.other_pages, before.other_pages)
     and after.is_over == before.is_over
 }
 
-spec fn is_fresh(session: Session, number: Int) -> Bool {
-  session.number == number
-    and session.game.palace == campaign.chapter(session.number).palace
-    and session.game.history.is_empty()
-    and session.hints.is_empty()
-    and not session.is_over
+// The player is in that palace, and every palace is just as it was left.
+spec fn is_turned_to(number: Int, before: Session, after: Session) -> Bool {
+  after.page.number == number
+    and after.is_over == before.is_over
+    and every palace: campaign.Number { after.written_page(palace) == before.written_page(palace) }
+}
+
+// Returns none if that palace's page is blank.
+spec fn Session.written_page(self, number: campaign.Number) -> Page? {
+  if number == @page.number and not @page.is_blank() { @page } else { @other_pages.get(number) }
 }

@@ -14,7 +14,7 @@ test "an exchange's gifts do the same as its number" {
   var by_number = Session(each(1, 2, 8))
   var by_gifts = copy by_number
   entry = each(0..4)
-  sent = english.hoard(by_number.game.puzzle().book[entry].sent)
+  sent = english.hoard(by_number.page.game.puzzle().book[entry].sent)
   expect by_gifts.respond("send {sent}") == by_number.respond("{entry + 1}")
   expect by_gifts == by_number
 }
@@ -27,7 +27,7 @@ test "the help's example names one exchange of the first palace" {
 test "a line that names no exchange leaves the game as it was" {
   var session = Session()
   _ = session.respond("1")
-  before = copy session.game
+  before = copy session.page.game
   _ = session.respond(
     each(
       "hint",
@@ -45,7 +45,7 @@ test "a line that names no exchange leaves the game as it was" {
       "257 giraffes",
     )
   )
-  expect session.game == before and not session.is_over
+  expect session.page.game == before and not session.is_over
 }
 
 // The Dower House begins with five teapots, and its book has entries for one and for three.
@@ -125,10 +125,22 @@ test "a revealed hint stays on the board, and keeps up with the game" {
   expect last_answer(["hint", "hint", "hint", "hint"]).contains("no more to tell")
 }
 
-test "moving to a palace starts it afresh" {
+test "a first visit finds a palace untouched" {
   expect last_answer(["1", "hint", "next"]) == last_answer(["palace 2"])
-  expect last_answer(["1", "hint", "palace 1", "look"]) == last_answer(["look"])
   expect last_answer(["palaces"]).contains("8  The Great Palace")
+}
+
+test "going to a palace by any means resumes it as it was left" {
+  played: List<Str> = ["palace 2", "1", "hint"]
+  travel = each("palace 2", "palace 1,1,next", "next,palace 9,2,hint,palace 2").split(',').list()
+  question = each("look", "moves", "hint", "undo")
+  expect last_answer(played + travel + [question]) == last_answer(played + [question])
+}
+
+test "a palace that was left won is still won, and undo still reaches its start" {
+  lines: List<Str> = ["1", "2", "3", "1", "4", "next", "palace 1"]
+  expect last_answer(lines).contains("You won in 5 exchanges.")
+  expect last_answer(lines + ["u", "u", "u", "u", "u", "look"]) == last_answer(["look"])
 }
 
 test "a palace that doesn't exist leaves the game as it was" {
