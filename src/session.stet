@@ -10,6 +10,7 @@ import ./letters
 import ./page { Page }
 import ./puzzle { Entry, Step, is_shortest_win }
 import ./tales
+import ./win { Win }
 
 const introduction = """
   You and Queen Berengaria have been outdoing each other for years, and your palaces are full.
@@ -146,7 +147,7 @@ fn Session.reveal_hint(edit self) -> List<Text> {
   lines + paragraph(hint_text.explanation(next, @page.game.puzzle(), @page.game.hoard()))
 }
 
-fn Session.nudge(self) -> List<Text> {
+fn Session.nudge(edit self) -> List<Text> {
   paragraph(match @page.nudge() {
     some(:send(entry, remaining)) =>
       "The chamberlain coughs: \"Exchange {entry + 1}, ma'am.\" You can finish in {remaining}."
@@ -183,7 +184,7 @@ fn Session.arrival(self) -> List<Text> {
 fn Session.with_board(self, news: Str) -> List<Text> { paragraph(news) + [""] + @look() }
 
 fn Session.look(self) -> List<Text> {
-  if @page.game.is_won() { return @victory() }
+  if @page.this_win() is some(won) { return @victory(won) }
 
   var lines = board.draw(@page.game)
   for shown in @page.hints {
@@ -197,10 +198,12 @@ fn Session.look(self) -> List<Text> {
   lines
 }
 
-fn Session.victory(self) -> List<Text> {
+fn Session.victory(self, won: Win) -> List<Text> {
+  best = @page.best else panic("a palace that's won has a best win")
   [
     "*** One {@page.game.puzzle().wanted.name}, and not another thing in the palace. ***",
     "You won in {@page.game.history.size.with_noun("exchange")}. {verdict(@page.game)}",
+    "This win: {won.summary()}. Your best: {best.summary()}.",
     "Type next for another palace.",
   ]
 }
@@ -243,7 +246,8 @@ spec fn is_obeyed(order: Command, before: Session, after: Session) -> Bool {
       is_turned_to(before.page.number + 1, before, after)
     :visit(number) if number >= 1 => is_turned_to(number, before, after)
     :next | :visit(_) => after == before
-    :moves | :nudge | :palaces | :look | :help => after == before
+    :nudge => after.page.game == before.page.game and only_history_differs(before, after)
+    :moves | :palaces | :look | :help => after == before
     :quit => after == Session { ..before, is_over: true }
   }
 }

@@ -5,6 +5,9 @@ fn last_answer(lines: [Str]) -> Text {
   answer.join(" ")
 }
 
+// The same, for lines that have commas between them, as the ticket's cases do.
+fn answer_to(lines: Str) -> Text { last_answer(lines.split(',').list()) }
+
 test "an exchange says what left and what came back" {
   expect last_answer(["1", "a giraffe and a fountain"])
     .starts_with("You send a giraffe and a fountain, and receive three harps.")
@@ -101,8 +104,10 @@ test "a nudge names the next exchange, and how many are left" {
 // Few palaces have a way to win that isn't a shortest one.
 test "a win that took one exchange too many is told the fewest" {
   lines: List<Str> = ["palace 161"]
-  expect last_answer(lines + "4 5 2 4 3 6 2 5 2 5 3 1 5 2 4 1 4".words().list())
-    .contains("You won in 17 exchanges. It can be done in 16. Type next")
+  expect last_answer(lines + "4 5 2 4 3 6 2 5 2 5 3 1 5 2 4 1 4".words().list()).contains(
+    "You won in 17 exchanges. It can be done in 16. "
+      + "This win: 17 exchanges, unaided. Your best: 17 exchanges, unaided. Type next"
+  )
 }
 
 test "nothing more is sent or hinted after a win" {
@@ -147,4 +152,49 @@ test "a palace that doesn't exist leaves the game as it was" {
   expect last_answer(["1", each("palace 0", "palace x", "palace 9223372036854775808"), "look"])
     == last_answer(["1", "look"])
   expect last_answer(["palace {Int.max_value()}", "next"]) == "There are, at last, no more palaces."
+}
+
+// The lodge is palace 1, and the other two are wins of palace 11.
+const lodge_win = "1,2,3,1,4"
+const win_in_18 = "3,5,6,4,3,7,2,4,6,4,6,4,3,7,3,2,4,3"
+const win_in_20 = "3,5,6,5,7,4,6,2,4,2,3,4,6,4,3,7,3,2,4,3"
+
+// Returns what the last answer says of this win and the best one.
+fn standing(lines: Str) -> Text {
+  (answer_to(lines).cut_text("This win: ").1 else "no win").cut_text(" Type next").0
+}
+
+test "undo, restart and leaving never clear help" {
+  escape = each("1,undo", "5,restart", "next,palace 1", "palace 1")
+  expect standing("hint,{escape},{lodge_win}").starts_with("5 exchanges, with hints.")
+  expect standing(
+    "{each("nudge", "hint,nudge", "nudge,hint", "5,nudge,undo")},{escape},{lodge_win}"
+  ) == "5 exchanges, with nudges. Your best: 5 exchanges, with nudges."
+}
+
+test "help in another palace, or asked for after a win, doesn't count" {
+  expect standing(each("next,hint,nudge,palace 1,{lodge_win}", "{lodge_win},hint,nudge,undo,4"))
+    == "5 exchanges, unaided. Your best: 5 exchanges, unaided."
+}
+
+test "help after undoing a win counts against the next win alone" {
+  expect standing("{lodge_win},undo,nudge,4")
+    == "5 exchanges, with nudges. Your best: 5 exchanges, unaided."
+}
+
+test "the best win has the least help, and then the fewest exchanges" {
+  expect standing("palace 11,{win_in_20},restart,hint,{win_in_18}")
+    == "18 exchanges, with hints. Your best: 20 exchanges, unaided."
+  expect standing("palace 11,hint,{win_in_20},restart,nudge,{win_in_18}")
+    == "18 exchanges, with nudges. Your best: 20 exchanges, with hints."
+  expect standing("palace 11,{win_in_20},restart,{win_in_18}")
+    == "18 exchanges, unaided. Your best: 18 exchanges, unaided."
+  expect standing("palace 11,{win_in_18},restart,{win_in_20}")
+    == "20 exchanges, unaided. Your best: 18 exchanges, unaided."
+}
+
+test "a long list of moves is wrapped" {
+  var session = Session(11)
+  for line in "3{" 5 2".repeat(20)}".words() { _ = session.respond(line) }
+  expect session.respond("moves") == ["So far: 3{" 5 2".repeat(16)} 5", "2 5 2 5 2 5 2."]
 }

@@ -291,7 +291,12 @@ def win(palace, hints, route, rng):
         held = palace.moves(held)[entry]
 
     [wanted] = palace.goal
-    pattern = rf".* One {wanted}, .* You won in {len(route)} exchanges\. (.*) Type next .*"
+    fewest = len(palace.solve(palace.start))  # play() takes nudges, and wins this way first.
+    pattern = (
+        rf".* One {wanted}, .* You won in {len(route)} exchanges\. (.*) "
+        rf"This win: {len(route)} exchanges, with nudges\. "
+        rf"Your best: {fewest} exchanges, with nudges\. Type next .*"
+    )
     return read(pattern, answer)[0]
 
 

@@ -1,0 +1,19 @@
+// A win, and what makes one better than another.
+import ./puzzle { Step }
+
+// These run from the least help to the most.
+pub table Help | words: Str {
+  unaided      | "unaided"
+  hints        | "with hints"
+  nudges       | "with nudges"
+}
+
+pub data Win { route: List<Step>, help: Help }
+
+// Less help comes first, and then fewer exchanges.
+pub fn Win.is_better_than(self, other: Win) -> Bool {
+  (Int(@help), @route.size) < (Int(other.help), other.route.size)
+}
+
+// As in "5 exchanges, with hints".
+pub fn Win.summary(self) -> Text { "{@route.size.with_noun("exchange")}, {@help.words}" }
