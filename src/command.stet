@@ -7,6 +7,7 @@ pub type Command =
   | send_gifts(Hoard)
   | undo
   | restart
+  | afresh
   | moves
   | hint
   | nudge
@@ -33,6 +34,7 @@ pub fn parse(line: Str) -> Command {
     [] | ["look" | "l"] => :look
     ["undo" | "u"] => :undo
     ["restart"] => :restart
+    ["afresh"] => :afresh
     ["moves"] => :moves
     ["hint" | "h"] => :hint
     ["nudge"] => :nudge

@@ -8,6 +8,7 @@ test parse {
   "undo"      => :undo
   "u"         => :undo
   "restart"   => :restart
+  "afresh"    => :afresh
   "moves"     => :moves
   "hint"      => :hint
   "h"         => :hint

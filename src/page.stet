@@ -54,6 +54,12 @@ pub fn Page.undo(edit self) -> Entry? { @game.undo() }
 
 pub fn Page.restart(edit self) { @game.restart() }
 
+pub fn Page.begin_afresh(edit self) {
+  @game.restart()
+  @hints.clear()
+  @was_nudged = false
+}
+
 // Returns the next hint, and how many the palace has in all.
 pub fn Page.reveal_hint(edit self) -> (Hint, Size)? {
   require not @game.is_won()

@@ -24,9 +24,12 @@ const help = """
   moves                     list the exchanges that you've made here
   hint                      learn a hidden quantity that most exchanges keep
   nudge                     be told the next move
+  afresh                    restart, and clear this palace's hints and nudges
   next, palace 5, palaces   move on, go to any palace, or list them
   look, help, quit          see the palace, see this list, or leave
   What you send leaves before the reply arrives. No room may overflow.
+  Each palace stays as you left it, and keeps your best win: the one with the
+  least help from hints and nudges, and then the fewest exchanges.
   """
 
 pub type Session {
@@ -81,6 +84,10 @@ fn Session.obey(edit self, order: Command) -> List<Text> {
     :restart => {
       @page.restart()
       @with_board("Everything is carried back to where it began.")
+    }
+    :afresh => {
+      @page.begin_afresh()
+      @arrival()
     }
     :moves => @moves()
     :hint => @reveal_hint()
@@ -237,6 +244,11 @@ spec fn is_obeyed(order: Command, before: Session, after: Session) -> Bool {
     :undo => only_history_differs(before, after)
       and after.page.game.history == history[..max(history.size - 1, 0)]
     :restart => only_history_differs(before, after) and after.page.game.history.is_empty()
+    :afresh => is_same_visit(before, after)
+      and after.page.game.history.is_empty()
+      and after.page.hints.is_empty()
+      and not after.page.was_nudged
+      and after.page.best == before.page.best
     :hint => after.page.game == before.page.game
       and is_same_visit(before, after)
       and before.page.hints.is_prefix_of(after.page.hints)

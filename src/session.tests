@@ -193,6 +193,21 @@ test "the best win has the least help, and then the fewest exchanges" {
     == "20 exchanges, unaided. Your best: 18 exchanges, unaided."
 }
 
+test "afresh shows the palace as on first arrival, and leaves the others alone" {
+  expect answer_to("next,1,hint,nudge,afresh") == answer_to("next")
+  expect answer_to("1,hint,afresh,hint") == answer_to("hint")
+  expect answer_to("1,hint,next,afresh,palace 1") == answer_to("1,hint,palace 1")
+}
+
+test "afresh clears help, and keeps the best win" {
+  expect standing("nudge,{lodge_win},afresh,{lodge_win}")
+    == "5 exchanges, unaided. Your best: 5 exchanges, unaided."
+  expect standing("{lodge_win},hint,nudge,undo,4,afresh,next,palace 1,hint,{lodge_win}")
+    == "5 exchanges, with hints. Your best: 5 exchanges, unaided."
+  expect standing("palace 11,{win_in_20},restart,hint,{win_in_18},afresh,{win_in_18}")
+    == "18 exchanges, unaided. Your best: 18 exchanges, unaided."
+}
+
 test "a long list of moves is wrapped" {
   var session = Session(11)
   for line in "3{" 5 2".repeat(20)}".words() { _ = session.respond(line) }
