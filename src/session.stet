@@ -95,7 +95,7 @@ fn Session.obey(edit self, order: Command) -> List<Text> {
     :next =>
       @visit(@page.number.checked_add(1) else return ["There are, at last, no more palaces."])
     :visit(number) => @visit(number)
-    :palaces => palace_list()
+    :palaces => palace_list(@written_pages())
     :look => @look()
     :help => [help]
     :quit => {
@@ -177,10 +177,41 @@ fn Session.turn_to(edit self, number: campaign.Number) {
   if not left.is_blank() { @other_pages[left.number] = left }
 }
 
-fn palace_list() -> List<Text> {
+// Returns the pages that aren't blank, by number.
+fn Session.written_pages(self) -> List<read Page> {
+  var pages = List<read Page>()
+  if not @page.is_blank() { pages.push(@page) }
+  for _, other in @other_pages { pages.push(other) }
+  pages.sort_by(written => written.number)
+  pages
+}
+
+fn palace_list(pages: [read Page]) -> List<Text> {
   var lines = List<Text>()
   for index, tale in tales.all { lines.push("{index + 1}  {tale.title}") }
-  lines + ["From {tales.all.size + 1} on, a palace is invented for any number you like."]
+  for written in pages {
+    marks = marks_of(written)
+    if marks.is_empty() { continue }
+    line = "{written.number}  {written.title}  {marks.join("; ")}"
+    if written.number <= tales.all.size {
+      lines[written.number - 1] = line
+    } else {
+      lines.push(line)
+    }
+  }
+
+  lines + [
+    "From {tales.all.size + 1} on, a palace is invented for any number you like.",
+    "Palaces won: {pages.count(written => written.best is not none)}.",
+  ]
+}
+
+fn marks_of(written: Page) -> List<Text> {
+  var marks = List<Text>()
+  if written.best is some(best) { marks.push("won in {best.route.size}, {best.help.words}") }
+  sent = written.game.history.size
+  if sent > 0 and not written.game.is_won() { marks.push("in progress, {sent} sent") }
+  marks
 }
 
 fn Session.arrival(self) -> List<Text> {
