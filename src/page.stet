@@ -3,7 +3,9 @@ import ./campaign
 import ./game { Game, Nudge }
 import ./hint { Hint, is_true }
 import ./hint_search
-import ./puzzle { Entry }
+import ./ledger { Foul, SavedPage, SavedWin }
+import ./palace { Palace }
+import ./puzzle { Entry, Step }
 import ./win { Help, Win }
 
 pub type Page {
@@ -31,13 +33,17 @@ pub fn Page.is_blank(self) -> Bool {
   @game.history.is_empty() and @hints.is_empty() and not @was_nudged and @best is none
 }
 
-fn Page.help(self) -> Help {
-  if @was_nudged { :nudges } else if @hints.is_empty() { :unaided } else { :hints }
+fn help_from(hints: [Hint], was_nudged: Bool) -> Help {
+  if was_nudged { :nudges } else if hints.is_empty() { :unaided } else { :hints }
 }
 
 // Returns none unless the attempt stands won.
 pub fn Page.this_win(self) -> Win? {
-  if @game.is_won() { Win { route: @game.history, help: @help() } } else { none }
+  if @game.is_won() {
+    Win { route: @game.history, help: help_from(@hints, @was_nudged) }
+  } else {
+    none
+  }
 }
 
 // Makes an exchange, or fails with the etiquette's Refusal.
@@ -45,9 +51,7 @@ pub fn Page.send(edit self, entry: Entry) {
   require entry < @game.puzzle().book.size, not @game.is_won()
 
   @game.send(entry)
-  won = @this_win() else return
-  if @best is some(best) and not won.is_better_than(best) { return }
-  @best = won
+  if @this_win() is some(won) and won.beats(@best) { @best = won }
 }
 
 pub fn Page.undo(edit self) -> Entry? { @game.undo() }
@@ -75,4 +79,49 @@ pub fn Page.nudge(edit self) -> Nudge? {
   nudge = try @game.nudge()
   @was_nudged = true
   nudge
+}
+
+pub fn Page.saved(self) -> SavedPage {
+  SavedPage {
+    number: @number,
+    sent: numbers_of(@game.history),
+    hints: @hints.size,
+    was_nudged: @was_nudged,
+    best: @best.map(best => SavedWin { sent: numbers_of(best.route), help: best.help }),
+  }
+}
+
+fn numbers_of(route: [Step]) -> List<Int> { route.map(step => step.entry + 1) }
+
+// Fails with a Foul unless play could have left this page.
+pub fn Page.restore(saved: SavedPage) -> Page {
+  blank = Page(saved.number)
+  palace = blank.game.palace
+  game = replay(palace, saved.sent)
+
+  var hints = List<Hint>()
+  if saved.hints > 0 { hints = hint_search.hints_for(palace.puzzle) }
+  if saved.hints > hints.size { fail Foul.extra_hints }
+  hints.truncate(saved.hints)
+
+  var best: Win? = none
+  if saved.best is some(win) {
+    won = replay(palace, win.sent)
+    if not won.is_won() { fail Foul.false_win }
+    best = Win { route: won.history, help: win.help }
+  }
+
+  help = help_from(hints, saved.was_nudged)
+  if game.is_won() and Win { route: game.history, help }.beats(best) { fail Foul.lost_win }
+  Page { ..blank, game, hints, was_nudged: saved.was_nudged, best }
+}
+
+fn replay(palace: Palace, sent: [Int]) -> Game {
+  var game = Game(palace)
+  for number in sent {
+    if game.is_won() or not (1 <= number <= palace.puzzle.book.size) { fail Foul.refused_exchange }
+    game.send(number - 1) catch _refusal { fail Foul.refused_exchange }
+  }
+
+  game
 }

@@ -1,4 +1,5 @@
 // The conversation with the player: a line comes in, and lines go out.
+import parallel
 import ./board
 import ./campaign
 import ./command { Command }
@@ -6,6 +7,7 @@ import ./english { paragraph }
 import ./etiquette { Refusal, is_allowed, is_outcome }
 import ./game { Game }
 import ./hint_text
+import ./ledger { Forbidden, Ledger }
 import ./letters
 import ./page { Page }
 import ./puzzle { Entry, Step, is_shortest_win }
@@ -44,6 +46,28 @@ pub fn Session.new(number: campaign.Number = 1) -> Session {
   claim result.page == Page(number) and result.other_pages.is_empty() and not result.is_over
 
   Session { page: Page(number) }
+}
+
+// Fails with Forbidden unless play could have left this ledger.
+pub fn Session.resume(ledger: Ledger) -> Session {
+  // Inventing each palace again takes milliseconds, and nearly all of the time.
+  pages = parallel.map(ledger.palaces, saved => {
+    Page.restore(saved) catch foul { fail Forbidden { number: saved.number, foul } }
+  })
+
+  var other_pages = Map<campaign.Number, Page>()
+  for restored in pages {
+    number = restored.number
+    if other_pages.has(number) { fail Forbidden { number, foul: :repeated } }
+    other_pages[number] = restored
+  }
+
+  current = other_pages.swap_remove(ledger.current) else Page(ledger.current)
+  Session { page: current, other_pages }
+}
+
+pub fn Session.ledger(self) -> Ledger {
+  Ledger { current: @page.number, palaces: @written_pages().map(written => written.saved()) }
 }
 
 pub fn Session.greeting(self) -> List<Text> {

@@ -11,7 +11,8 @@ pub table Help | words: Str {
 pub data Win { route: List<Step>, help: Help }
 
 // Less help comes first, and then fewer exchanges.
-pub fn Win.is_better_than(self, other: Win) -> Bool {
+pub fn Win.beats(self, best: Win?) -> Bool {
+  other = best else return true
   (Int(@help), @route.size) < (Int(other.help), other.route.size)
 }
 
