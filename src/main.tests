@@ -1,5 +1,7 @@
 // These tests run the real main on a simulated machine.
-import server/scenarios { run_command }
+import server/scenarios {
+  CommandResult, HostProcess, becomes_true, read_file, run_command, start_command, write_file,
+}
 
 fn with_tool(scene: fn()) { scenarios.run(main, autostart: false, scene) }
 
@@ -25,4 +27,110 @@ test "play can begin in any palace" with scenarios {
 
 test "a wrong command line is refused" with scenarios {
   with_tool(() => { expect run_command(each("--llama", "0", "x")).exit_code == 2 })
+}
+
+// Plays lines that have commas between them, to the end of the input, and returns what's printed.
+fn played(arguments: Str, lines: Str) -> Text {
+  run = run_command(arguments, input: lines.replace(",", "\n"))
+  expect run.exit_code == 0 and run.stderr == ""
+  run.stdout
+}
+
+// Starts a game that goes on waiting for input.
+fn started(arguments: Str) -> HostProcess {
+  game = start_command(arguments)
+  expect becomes_true(1m, () => game.stdout().contains("== Palace"))
+  game
+}
+
+fn type_until(game: HostProcess, lines: Str, shown: Str) {
+  game.type_text("{lines.replace(",", "\n")}\n")
+  expect becomes_true(1m, () => game.stdout().contains(shown))
+}
+
+fn kill(game: HostProcess) {
+  game.signal(:kill)
+  expect game.wait_for_exit(1m) is not none
+}
+
+fn refusal(reason: Str) -> CommandResult {
+  CommandResult { exit_code: 1, stderr: "giraffe: {reason}\n" }
+}
+
+test "a killed game loses nothing that it showed" with scenarios {
+  with_tool(() => {
+    game = started("--ledger book")
+    type_until(game, "palace 9,2,3,4", "You send a harp and a mirror")
+    kill(game)
+
+    output = played("--ledger book", "moves,3,5,5,5,2,5,2,next,palaces")
+    expect output.contains("== Palace 9:") and output.contains("\nSo far: 2 3 4.\n")
+    expect output.contains(
+      "fewer.\nThis win: 10 exchanges, unaided. Your best: 10 exchanges, unaided.\n"
+    )
+    expect output.contains("\n9  The Damp Chateau  won in 10, unaided\nFrom 9 on")
+    expect output.ends_with("\nPalaces won: 1.\n\n")
+  })
+}
+
+test "quitting doesn't clear help" with scenarios {
+  with_tool(() => {
+    expect played("--ledger book", "5,nudge,restart,quit").contains("Undo 1")
+    output = played("--ledger book", "1,2,3,1,4,afresh,1,2,3,1,4")
+    expect output.contains(
+      "This win: 5 exchanges, with nudges. Your best: 5 exchanges, with nudges."
+    )
+    expect output.contains("This win: 5 exchanges, unaided. Your best: 5 exchanges, unaided.")
+  })
+}
+
+test "a run begins in PALACE, or else where the last one was" with scenarios {
+  with_tool(() => {
+    _ = played("--ledger book", "1,palace 2,1")
+    expect played("--ledger book 1", "moves").contains("So far: 1.")
+    output = played("--ledger book", "palace 2,moves")
+    expect output.contains("== Palace 1:") and output.contains("So far: 1.")
+
+    _ = played("3 --ledger=book", "")
+    expect played("--ledger book", "").contains("== Palace 3:")
+  })
+}
+
+test "a file that isn't a whole ledger is refused, and left as it was" with scenarios {
+  with_tool(() => {
+    _ = played("--ledger good", "1,2")
+    good = read_file("good") else panic("it was just saved")
+    contents = each("shopping list", "", good[..good.size / 2], "\{}")
+    write_file("bad", contents)
+
+    run = run_command("--ledger bad 2", input: "1\n")
+    expect run.exit_code == 1 and run.stdout == ""
+    expect run.stderr.starts_with("giraffe: bad: not a whole ledger (")
+    expect read_file("bad") == contents
+  })
+}
+
+test "forbidden play and a missing folder are refused" with scenarios {
+  with_tool(() => {
+    forged = `{"current":1,"palaces":[{"number":1,"sent":[4],"hints":0,"was_nudged":false}]}`
+    write_file("bad", forged)
+    expect run_command("--ledger bad 2")
+      == refusal("bad: palace 1 has an exchange that the rules forbid")
+    expect read_file("bad") == forged
+    expect run_command("--ledger attic/book") == refusal(`"attic/book": no such file or folder`)
+  })
+}
+
+test "a ledger has one game at a time" with scenarios {
+  with_tool(() => {
+    first = started("--ledger book")
+    expect run_command("--ledger book") == refusal("book: another game is using it")
+    type_until(first, "1", "You send two peacocks")
+    expect run_command("--ledger ./book 2") == refusal("./book: another game is using it")
+    type_until(first, "2", "receive three harps")
+    expect played("--ledger other", "moves").contains("Nothing has been sent.")
+
+    kill(first)
+    expect played("--ledger book", "moves").contains("So far: 1 2.")
+  })
 }

@@ -32,6 +32,7 @@ const help = """
   What you send leaves before the reply arrives. No room may overflow.
   Each palace stays as you left it, and keeps your best win: the one with the
   least help from hints and nudges, and then the fewest exchanges.
+  Start the game with --ledger FILE to keep all that between runs.
   """
 
 pub type Session {
