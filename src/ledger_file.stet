@@ -27,6 +27,9 @@ pub fn LedgerFile.open(path: Path, if_missing: Ledger) -> LedgerFile {
   if not is_at(path, locked) { fail io.error(path, :busy) }
 
   ledger = json.decode_saved<Ledger>(locked.read_all(json.max_size))
+
+  // The last game may have ended before its save was safe from a power cut.
+  io.sync_parent(file_details.resolve_link(path))
   LedgerFile { locked, ledger }
 }
 
@@ -57,14 +60,20 @@ fn save_locked(path: Path, ledger: Ledger, overwrite: Overwrite) -> io.File {
     :failed(reason) => fail io.error(path, reason)
   }
 
-  draft.lock(wait: 0s)
-  draft.add(json.encode(ledger))
-  draft.sync()
-  match Disk.publish(draft.handle, even_if_canceled: false, stays_open: true) {
-    :done => io.sync_parent(target)
-    :failed(reason) => fail io.error(path, reason)
-    else => fail io.error(path, :other)
+  {
+    draft.lock(wait: 0s)
+    draft.add(json.encode(ledger))
+    draft.sync()
+    match Disk.publish(draft.handle, even_if_canceled: false, stays_open: true) {
+      :done => {}
+      :failed(reason) => fail io.error(path, reason)
+      else => fail io.error(path, :other)
+    }
+  } catch e {
+    _ = Disk.unlink(draft.handle)  // If this fails too, the next save removes the draft.
+    fail e
   }
 
+  io.sync_parent(target)
   draft
 }

@@ -1,6 +1,7 @@
 // These tests run the real main on a simulated machine.
 import server/scenarios {
-  CommandResult, HostProcess, becomes_true, read_file, run_command, start_command, write_file,
+  CommandResult, HostProcess, becomes_true, check_all_or_nothing, check_concurrent, read_file,
+  remove_file, set_disk_fault, run_command, start_command, write_file,
 }
 
 fn with_tool(scene: fn()) { scenarios.run(main, autostart: false, scene) }
@@ -132,5 +133,57 @@ test "a ledger has one game at a time" with scenarios {
 
     kill(first)
     expect played("--ledger book", "moves").contains("So far: 1 2.")
+  })
+}
+
+test "a save that fails ends the game in place of its reply" with scenarios {
+  with_tool(() => {
+    game = started("--ledger book")
+    type_until(game, "1", "You send two peacocks")
+    set_disk_fault(each(:full, :error))
+    type_until(game, "2 5,4,moves", "So far: 1.")  // These change nothing, so they aren't saved.
+
+    shown = game.stdout()
+    good = read_file("book")
+    game.type_text("{each("2", "undo", "restart", "afresh", "hint", "nudge", "next")}\n")
+    expect game.wait_for_exit(1m) == 1 and game.stdout() == shown
+    expect game.stderr().contains(`giraffe: can't save "book": `)
+
+    set_disk_fault(:ok)
+    expect read_file("book") == good
+  })
+}
+
+test "a save doesn't replace a file that has taken the ledger's place" with scenarios {
+  with_tool(() => {
+    game = started("--ledger book")
+    remove_file("book")
+    write_file("book", "shopping list")
+    game.type_text("1\n")
+    expect game.wait_for_exit(1m) == 1 and read_file("book") == "shopping list"
+  })
+}
+
+test "whatever fails, the ledger is the old one or the new one" with scenarios {
+  with_tool(() => {
+    _ = played("--ledger book", "hint,1,2,3,1")
+    check_all_or_nothing("--ledger book", input: "4\n")
+  })
+}
+
+test "whatever fails, a new ledger is whole or isn't there" with scenarios {
+  with_tool(() => check_all_or_nothing("--ledger book"))
+}
+
+test "of two games at once, neither loses the other's play" with scenarios {
+  with_tool(() => {
+    if each(false, true) { _ = played("--ledger book 3", "hint") }
+    check_concurrent(
+      "--ledger book 1",
+      "--ledger book 2",
+      busy: ["another game is using it"],
+      first_input: "1\n2\n",
+      second_input: "1\n",
+    )
   })
 }
