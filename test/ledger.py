@@ -1,0 +1,102 @@
+#!/usr/bin/env python3
+"""Tries the built program's ledger with real files, locks and kills, and at full size."""
+import os
+import re
+import resource
+import signal
+import subprocess
+import time
+from concurrent.futures import ThreadPoolExecutor
+
+PROGRAM = os.environ["PROGRAM"]
+signal.alarm(300)
+os.mkdir("ledgers")
+os.chdir("ledgers")
+
+
+def run(*arguments, lines="", **options):
+    command = [PROGRAM, *arguments]
+    return subprocess.run(command, input=lines, capture_output=True, text=True, **options)
+
+
+class Game:
+    def __init__(self, ledger):
+        self.process = subprocess.Popen(
+            [PROGRAM, "--ledger", ledger], stdin=subprocess.PIPE, stdout=subprocess.PIPE, text=True
+        )
+        self.say("look")
+
+    def say(self, line):
+        """Returns the answer. A line of nonsense follows, to mark where the answer ends."""
+        self.process.stdin.write(line + "\nnonsense\n")
+        self.process.stdin.flush()
+        answer = ""
+        for printed in self.process.stdout:
+            if printed.startswith("The footman looks blank"):
+                return answer
+            answer += printed
+        raise AssertionError(f"the program ended after {line!r}")
+
+    def kill(self):
+        self.process.kill()
+        self.process.wait()
+
+
+def check_no_file_without_the_option():
+    assert run(lines="1\nhint\nnext\n").returncode == 0 and os.listdir() == []
+
+
+def check_rivals_are_refused_during_saves():
+    os.symlink("book", "link")
+    game = Game("link")
+    with ThreadPoolExecutor(3) as pool:
+        rivals = [pool.submit(run, "--ledger", name, "2") for name in ["book", "link"] * 100]
+        while not all(rival.done() for rival in rivals):
+            game.say("1\nundo")
+
+    for rival in (future.result() for future in rivals):
+        assert (rival.returncode, rival.stdout) == (1, ""), rival
+        assert rival.stderr == f"giraffe: {rival.args[2]}: another game is using it\n", rival
+
+    game.say("1\n2")
+    game.kill()
+    assert "So far: 1 2." in run("--ledger", "book", lines="moves\n").stdout
+    assert os.path.islink("link")
+
+
+def check_a_failed_save_leaves_nothing():
+    def forbid_writes():
+        resource.setrlimit(resource.RLIMIT_FSIZE, (10, 10))
+
+    run("--ledger", "full", lines="1\n")
+    names = sorted(os.listdir())
+    failed = run("--ledger", "full", lines="2\n", preexec_fn=forbid_writes)
+    assert failed.returncode == 1 and "You send" not in failed.stdout, failed
+    assert "can't save" in failed.stderr and sorted(os.listdir()) == names, failed
+    assert "So far: 1." in run("--ledger", "full", lines="moves\n").stdout
+
+
+def check_200_won_palaces_are_quick():
+    game = Game("large")
+    for number in range(11, 611, 3):  # The long palaces take the longest to invent.
+        answer = game.say(f"palace {number}\nhint\nhint\nhint")
+        while "You won" not in answer:
+            answer = game.say(re.search(r"Exchange (\d+)", game.say("nudge"))[1])
+    game.kill()
+
+    began = time.monotonic()
+    game = Game("large")
+    opened = time.monotonic()
+    assert "Palaces won: 200." in game.say("palaces")
+    for number in range(11, 71, 3):
+        assert "never to have happened" in game.say(f"palace {number}\nundo")
+    to_open, to_reply = opened - began, (time.monotonic() - opened) / 41
+    game.kill()
+    print(f"opened in {to_open:.3f} s, and replied in {to_reply:.4f} s")
+    assert to_open < 2 and to_reply < 0.1
+
+
+check_no_file_without_the_option()
+check_rivals_are_refused_during_saves()
+check_a_failed_save_leaves_nothing()
+check_200_won_palaces_are_quick()
