@@ -47,3 +47,84 @@ test "play that the rules forbid is refused, even away from the current palace" 
   expect foul_in([lodge(route, 0, best)]) == :lost_win
   expect foul_in([lodge([1]), lodge([5])]) == :repeated
 }
+
+// The model follows the ticket's words, and learns what happened only from the game's replies.
+type ModelPage {
+  sent: List<Text> = [],
+  is_won: Bool = false,
+  help: Size = 0,                 // This is a position in `help_words`.
+  wins: List<(Size, Size)> = [],  // It keeps the help and the length of every win.
+}
+
+const help_words = ["unaided", "with hints", "with nudges"]
+
+fn ModelPage.follow(edit self, line: Str, reply: Str) {
+  if reply.starts_with("You send") {
+    @sent.push(line)
+    @is_won = reply.contains("You won")
+    if @is_won { @wins.push((@help, @sent.size)) }
+  }
+
+  if line == "hint" and not @is_won { @help = max(@help, 1) }
+  if line == "nudge" and not @is_won { @help = 2 }
+  if line == "afresh" { @help = 0 }
+  if line == "undo" { _ = @sent.pop() }
+  if line is "restart" | "afresh" { @sent.clear() }
+  if line is "undo" | "restart" | "afresh" { @is_won = false }
+}
+
+fn ModelPage.marks(self) -> Text {
+  var marks = List<Text>()
+  if @wins.min() is some((help, size)) { marks.push("won in {size}, {help_words[help]}") }
+  if @sent.size > 0 and not @is_won { marks.push("in progress, {@sent.size} sent") }
+  marks.join("; ")
+}
+
+table Place | number: campaign.Number | short_win: Str                        | long_win: Str {
+  lodge     | 1                       | "1,2,3,1,4"                           | "1,2,3,1,4"
+  looped    | 11                      | "3,5,6,4,3,7,2,4,6,4,6,4,3,7,3,2,4,3" | "3,5,6,5,7,4,6,2,4,2,3,4,6,4,3,7,3,2,4,3"
+}
+
+type Word = undo | restart | afresh | hint | nudge
+type Numeral = Int where 1 <= it <= 5
+type Action = say(Word) | send(Numeral) | win(is_short: Bool) | visit(Place) | run_again
+type Actions = List<Action> where it.size <= 20
+
+test "play across palaces and runs agrees with a plain model" (actions: Actions) {
+  var session = Session(), model = [ModelPage {}, ModelPage {}], here = Place.lodge
+  for action in actions {
+    if action is :visit(place) { here = place }
+    if action is :run_again { session = resumed(json.encode(session.ledger())) }
+    lines: Text = match action {
+      :say(word) => word.name
+      :send(numeral) => "{numeral}"
+      :win(is_short) => "restart,{if is_short { here.short_win } else { here.long_win }}"
+      :visit(place) => "palace {place.number}"
+      :run_again => "look"
+    }
+
+    for line in lines.split(',') {
+      model[Int(here)].follow(line, session.respond(line).join(" "))
+    }
+
+    page = model[Int(here)]
+    expect session.respond("moves").join(" ")
+      == if page.sent.is_empty() {
+        "Nothing has been sent."
+      } else {
+        "So far: {page.sent.join(" ")}."
+      }
+
+    if page.is_won {
+      expect session.respond("look")
+        .join(" ")
+        .contains("This win: {page.sent.size} exchanges, {help_words[page.help]}.")
+    }
+
+    list = session.respond("palaces")
+    for place in Place.all {
+      row = list.first_where(line => line.starts_with("{place.number}  ")) else ""
+      expect (row.split_text("  ").get(2) else "") == model[Int(place)].marks()
+    }
+  }
+}
