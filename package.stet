@@ -5,3 +5,6 @@ limits src/main.stet
   may run nothing
   may edit $--ledger
   only src/ledger_file may use files except files.read
+  // Help has to come by way of the page, which records it.
+  only src/page may use src/game.Game.nudge
+  only src/page, src/generator may use src/hint_search.stet

@@ -5,8 +5,8 @@ import ./hint { Hint, is_true }
 import ./hint_search
 import ./ledger { Foul, SavedPage, SavedWin }
 import ./palace { Palace }
-import ./puzzle { Entry, Step }
-import ./win { Help, Win }
+import ./puzzle { Entry, Step, held, wins }
+import ./win { Help, Win, is_no_worse }
 
 pub type Page {
   pub readonly number: campaign.Number,
@@ -19,10 +19,21 @@ pub type Page {
 }
   // Every hint on show is true of the palace that's being played.
   claim every shown in @hints { is_true(shown, @game.palace.puzzle.book) }
+  // The page is of its own number's palace.
+  claim @game.palace == campaign.chapter(@number).palace
+  claim @title == campaign.chapter(@number).title and @story == campaign.chapter(@number).story
+  claim stops_at_a_win(@game)
+  // The best win does win this palace, and the win on show is never better.
+  claim if @best is some(best) {
+    wins(@game.palace.puzzle, @game.palace.puzzle.start, best.route)
+  }
+  claim if @game.is_won() and not @game.history.is_empty() {
+    is_no_worse(@best, Win { route: @game.history, help: help_from(@hints, @was_nudged) })
+  }
 
 pub fn Page.new(number: campaign.Number) -> Page {
-  claim result.number == number and result.is_blank()
-  claim result.game.palace == campaign.chapter(number).palace
+  claim result.number == number and result.game.history.is_empty() and result.hints.is_empty()
+  claim not result.was_nudged and result.best is none
 
   chapter = campaign.chapter(number)
   Page { number, title: chapter.title, story: chapter.story, game: Game(chapter.palace) }
@@ -30,6 +41,8 @@ pub fn Page.new(number: campaign.Number) -> Page {
 
 // A blank page is just as it was on first arrival, so it needn't be kept.
 pub fn Page.is_blank(self) -> Bool {
+  claim if Page.new(@number) returns untouched { result == (self == untouched) }
+
   @game.history.is_empty() and @hints.is_empty() and not @was_nudged and @best is none
 }
 
@@ -39,6 +52,13 @@ fn help_from(hints: [Hint], was_nudged: Bool) -> Help {
 
 // Returns none unless the attempt stands won.
 pub fn Page.this_win(self) -> Win? {
+  claim (result is not none) == @game.is_won()
+  claim if result is some(won) {
+    won.route == @game.history
+      and (won.help is :nudges) == @was_nudged
+      and (won.help is :unaided) == (@hints.is_empty() and not @was_nudged)
+  }
+
   if @game.is_won() {
     Win { route: @game.history, help: help_from(@hints, @was_nudged) }
   } else {
@@ -51,7 +71,9 @@ pub fn Page.send(edit self, entry: Entry) {
   require entry < @game.puzzle().book.size, not @game.is_won()
 
   @game.send(entry)
-  if @this_win() is some(won) and won.beats(@best) { @best = won }
+  if not @game.is_won() { return }
+  won = Win { route: @game.history, help: help_from(@hints, @was_nudged) }
+  if won.beats(@best) { @best = won }
 }
 
 pub fn Page.undo(edit self) -> Entry? { @game.undo() }
@@ -117,11 +139,26 @@ pub fn Page.restore(saved: SavedPage) -> Page {
 }
 
 fn replay(palace: Palace, sent: [Int]) -> Game {
+  claim if succeeds {
+    result.palace == palace and stops_at_a_win(result) and numbers_of(result.history) == sent
+  }
+
   var game = Game(palace)
-  for number in sent {
+  for done, number in sent {
+    invariant game.palace == palace and stops_at_a_win(game)
+    invariant numbers_of(game.history) == sent[..done]
+
     if game.is_won() or not (1 <= number <= palace.puzzle.book.size) { fail Foul.refused_exchange }
     game.send(number - 1) catch _refusal { fail Foul.refused_exchange }
   }
 
   game
+}
+
+// Nothing was sent after a win, so undo never leads back to one.
+spec fn stops_at_a_win(game: Game) -> Bool {
+  puzzle = game.palace.puzzle
+  every done in 0..game.history.size {
+    not held(puzzle.start, game.history, done).is_just(puzzle.wanted)
+  }
 }

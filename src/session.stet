@@ -12,7 +12,7 @@ import ./letters
 import ./page { Page }
 import ./puzzle { Entry, Step, is_shortest_win }
 import ./tales
-import ./win { Win }
+import ./win { Win, is_no_worse }
 
 const introduction = """
   You and Queen Berengaria have been outdoing each other for years, and your palaces are full.
@@ -79,6 +79,16 @@ pub fn Session.greeting(self) -> List<Text> {
 pub fn Session.respond(edit self, line: Str) -> List<Text> {
   claim if command.parse(line) returns order { is_obeyed(order, old self, self) }
   claim if command.parse(line) fails _ { self == old self }
+
+  // Play in one palace never changes another.
+  claim every palace: campaign.Number {
+    palace == old @page.number or @written_page(palace) == (old self).written_page(palace)
+  }
+
+  // No best win is ever lost, or replaced by a worse one.
+  claim every palace: campaign.Number {
+    is_no_worse(@written_page(palace)?.best, (old self).written_page(palace)?.best)
+  }
 
   order = command.parse(line) catch mistake {
     return match mistake {
@@ -307,6 +317,8 @@ spec fn is_obeyed(order: Command, before: Session, after: Session) -> Bool {
       and after.page.best == before.page.best
     :hint => after.page.game == before.page.game
       and is_same_visit(before, after)
+      and after.page.was_nudged == before.page.was_nudged
+      and after.page.best == before.page.best
       and before.page.hints.is_prefix_of(after.page.hints)
       and after.page.hints.size
         <= before.page.hints.size + (if before.page.game.is_won() { 0 } else { 1 })
@@ -314,7 +326,11 @@ spec fn is_obeyed(order: Command, before: Session, after: Session) -> Bool {
       is_turned_to(before.page.number + 1, before, after)
     :visit(number) if number >= 1 => is_turned_to(number, before, after)
     :next | :visit(_) => after == before
-    :nudge => after.page.game == before.page.game and only_history_differs(before, after)
+    :nudge => after.page.game == before.page.game
+      and is_same_visit(before, after)
+      and after.page.hints == before.page.hints
+      and after.page.best == before.page.best
+      and after.page.was_nudged == (before.page.was_nudged or not before.page.game.is_won())
     :moves | :palaces | :look | :help => after == before
     :quit => after == Session { ..before, is_over: true }
   }
@@ -329,14 +345,23 @@ spec fn is_sent_if_allowed(entry: Int, before: Session, after: Session) -> Bool 
     return after == before
   }
 
-  only_history_differs(before, after)
+  won = after.page.this_win()
+  best = if is_no_worse(before.page.best, won) { before.page.best } else { won }
+  has_same_help(before, after)
+    and after.page.best == best
     and after.page.game.history
       == before.page.game.history + [Step { entry, after: after.page.game.hoard() }]
     and is_outcome(exchange, before.page.game.hoard(), after.page.game.hoard())
 }
 
 spec fn only_history_differs(before: Session, after: Session) -> Bool {
-  is_same_visit(before, after) and after.page.hints == before.page.hints
+  has_same_help(before, after) and after.page.best == before.page.best
+}
+
+spec fn has_same_help(before: Session, after: Session) -> Bool {
+  is_same_visit(before, after)
+    and after.page.hints == before.page.hints
+    and after.page.was_nudged == before.page.was_nudged
 }
 
 // The player is still in the same palace, and no other has changed.
@@ -358,5 +383,6 @@ spec fn is_turned_to(number: Int, before: Session, after: Session) -> Bool {
 
 // Returns none if that palace's page is blank.
 spec fn Session.written_page(self, number: campaign.Number) -> Page? {
-  if number == @page.number and not @page.is_blank() { @page } else { @other_pages.get(number) }
+  found = try if number == @page.number { some(@page) } else { @other_pages.get(number) }
+  if found.is_blank() { none } else { found }
 }
