@@ -5,7 +5,7 @@ import ./hint { Hint, is_true }
 import ./hint_search
 import ./ledger { Foul, SavedPage, SavedWin }
 import ./palace { Palace }
-import ./puzzle { Entry, Step, held, wins }
+import ./puzzle { Entry, Puzzle, Step, held, is_legal, wins }
 import ./win { Help, Win, is_no_worse }
 
 pub type Page {
@@ -19,6 +19,7 @@ pub type Page {
 }
   // Every hint on show is true of the palace that's being played.
   claim every shown in @hints { is_true(shown, @game.palace.puzzle.book) }
+  claim @hints.is_empty() or @hints.is_prefix_of(hint_search.hints_for(@game.palace.puzzle))
   // The page is of its own number's palace.
   claim @game.palace == campaign.chapter(@number).palace
   claim @title == campaign.chapter(@number).title and @story == campaign.chapter(@number).story
@@ -117,6 +118,8 @@ fn numbers_of(route: [Step]) -> List<Int> { route.map(step => step.entry + 1) }
 
 // Fails with a Foul unless play could have left this page.
 pub fn Page.restore(saved: SavedPage) -> Page {
+  claim if succeeds { result.saved() == saved }
+
   blank = Page(saved.number)
   palace = blank.game.palace
   game = replay(palace, saved.sent)
@@ -160,5 +163,31 @@ spec fn stops_at_a_win(game: Game) -> Bool {
   puzzle = game.palace.puzzle
   every done in 0..game.history.size {
     not held(puzzle.start, game.history, done).is_just(puzzle.wanted)
+  }
+}
+
+// Saving leaves nothing out, so the page that comes back is exactly the one that was saved.
+pub proof fn comes_back_the_same(page: Page) {
+  claim if Page.restore(page.saved()) returns restored { restored == page }
+
+  if Page.restore(page.saved()) returns restored {
+    puzzle = page.game.palace.puzzle
+    numbers_fix_the_route(puzzle, page.game.history, restored.game.history)
+    if page.best is some(ours) and restored.best is some(theirs) {
+      numbers_fix_the_route(puzzle, ours.route, theirs.route)
+    }
+  }
+}
+
+proof fn numbers_fix_the_route(puzzle: Puzzle, ours: [Step], theirs: [Step]) {
+  require is_legal(puzzle, puzzle.start, ours), is_legal(puzzle, puzzle.start, theirs)
+  require ours.size == theirs.size and every i in 0..ours.size { ours[i].entry == theirs[i].entry }
+  claim ours == theirs
+
+  if ours.size > 0 {
+    last = ours.size - 1
+    numbers_fix_the_route(puzzle, ours[..last], theirs[..last])
+    prove held(puzzle.start, ours, last) == held(puzzle.start, theirs, last)
+    prove ours[last] == theirs[last]
   }
 }
