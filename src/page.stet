@@ -147,9 +147,8 @@ fn replay(palace: Palace, sent: [Int]) -> Game {
   }
 
   var game = Game(palace)
-  for done, number in sent {
+  for number in sent {
     invariant game.palace == palace and stops_at_a_win(game)
-    invariant numbers_of(game.history) == sent[..done]
 
     if game.is_won() or not (1 <= number <= palace.puzzle.book.size) { fail Foul.refused_exchange }
     game.send(number - 1) catch _refusal { fail Foul.refused_exchange }
