@@ -3,6 +3,7 @@
 // The lock is on the ledger itself, so it holds under any other name for that file, leaves nothing
 // beside it, and ends when the game does. A save puts a new file in the old one's place, so it
 // locks the new one first, and there's no moment at which another game could take it.
+import backoff
 import file_details
 import io
 import json
@@ -37,8 +38,19 @@ pub fn LedgerFile.save(edit self, path: Path, ledger: Ledger) {
   if ledger == @ledger { return }
 
   // If some other file has taken this one's place, it isn't ours to replace.
-  @locked = save_locked(path, ledger, if is_at(path, @locked) { :writable } else { :nothing })
-  @ledger = ledger
+  overwrite: Overwrite = if is_at(path, @locked) { :writable } else { :nothing }
+
+  // A game that has lost the race to create this ledger can be in the way until it finds that out.
+  var retries = backoff.Backoff.new(max_attempts: 10, first_delay: 10ms)
+  loop {
+    @locked = save_locked(path, ledger, overwrite) catch e {
+      if e.reason is :busy and retries.wait() { continue }
+      fail e
+    }
+
+    @ledger = ledger
+    return
+  }
 }
 
 fn is_at(path: Path, file: io.File) -> Bool {

@@ -64,6 +64,18 @@ def check_rivals_are_refused_during_saves():
     assert os.path.islink("link")
 
 
+def check_one_of_several_creators_plays_on():
+    with ThreadPoolExecutor(4) as pool:
+        for _ in range(200):
+            games = [pool.submit(run, "--ledger", "new", lines="next\nnext\n") for _ in range(4)]
+            ends = [(game.result().returncode, game.result().stderr) for game in games]
+            played = ends.count((0, ""))
+            refused = ends.count((1, "giraffe: new: another game is using it\n"))
+            assert played > 0 and played + refused == 4, ends
+            assert f"== Palace {1 + 2 * played}:" in run("--ledger", "new").stdout
+            os.remove("new")
+
+
 def check_a_failed_save_leaves_nothing():
     def forbid_writes():
         resource.setrlimit(resource.RLIMIT_FSIZE, (10, 10))
@@ -98,5 +110,6 @@ def check_200_won_palaces_are_quick():
 
 check_no_file_without_the_option()
 check_rivals_are_refused_during_saves()
+check_one_of_several_creators_plays_on()
 check_a_failed_save_leaves_nothing()
 check_200_won_palaces_are_quick()
