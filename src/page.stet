@@ -19,6 +19,7 @@ pub type Page {
 }
   // Every hint on show is true of the palace that's being played.
   claim every shown in @hints { is_true(shown, @game.palace.puzzle.book) }
+  // They're the palace's first hints, so a ledger need only count them.
   claim @hints.is_empty() or @hints.is_prefix_of(hint_search.hints_for(@game.palace.puzzle))
   // The page is of its own number's palace.
   claim @game.palace == campaign.chapter(@number).palace
@@ -91,6 +92,9 @@ pub fn Page.begin_afresh(edit self) {
 pub fn Page.reveal_hint(edit self) -> (Hint, Size)? {
   require not @game.is_won()
 
+  // No hint is given off the record.
+  claim if result is some((given, _)) { @hints == old @hints + [given] }
+
   hints = hint_search.hints_for(@game.puzzle())
   next = try hints.get(@hints.size)
   @hints.push(next)
@@ -99,6 +103,11 @@ pub fn Page.reveal_hint(edit self) -> (Hint, Size)? {
 
 // Returns none if the game is won, and then it isn't help.
 pub fn Page.nudge(edit self) -> Nudge? {
+  claim result == @game.nudge()
+
+  // No nudge is given off the record, even one that only says to undo.
+  claim result is none or @was_nudged
+
   nudge = try @game.nudge()
   @was_nudged = true
   nudge
