@@ -1,9 +1,10 @@
 # Notes
 
 ## Open questions about the spec
-- **Is the verdict on a longer win help?** "It can be done in 18." says something about how to win,
-  which rule 12 could be read to count. We don't count it, since the ticket lists only hints and
-  nudges as help, and lets off what's asked while a palace is won.
+- **Is `best` help?** The ticket doesn't say, but it prints a way to win, so a nudged win could be
+  copied after `afresh` and count as unaided, against rule 12. We count it as just the help that the
+  best win had. So an unaided one is free to see: like `moves`, it only repeats the player's own
+  play, and if it counted, a player who looked and then shaved two off could not improve their best.
 
 ## Rules that must always hold
 1. An exchange takes away exactly the gifts that the book lists, and brings exactly the listed reply.
@@ -25,10 +26,14 @@
     play in one palace never changes another.
 12. A win never shows less help than I had: it's unaided only if the game told me nothing about how,
     or whether, I could still win there, beyond the plain board, since I first arrived or began
-    afresh.
+    afresh. The verdict under a win, such as "It can be done in 18.", isn't help.
 13. My best win is one that I really made, and is never lost or replaced by a worse one.
 14. With a ledger, whatever I've been shown is already saved. A save that fails leaves the last good
     ledger, and a file that's refused is left untouched.
+15. The exchanges that `best` lists are exactly those of my best win in this palace, and they win it
+    from its start.
+16. `best` makes no exchange, takes none back, and leaves my best win as it was.
+17. A ledger that an earlier version saved still opens, with everything in it.
 
 ## Other rules that a player would notice
 - Every gift takes one place, and each kind belongs in one room, which it may share with other kinds.
