@@ -9,6 +9,7 @@ pub type Command =
   | restart
   | afresh
   | moves
+  | best
   | hint
   | nudge
   | next
@@ -36,6 +37,7 @@ pub fn parse(line: Str) -> Command {
     ["restart"] => :restart
     ["afresh"] => :afresh
     ["moves"] => :moves
+    ["best"] => :best
     ["hint" | "h"] => :hint
     ["nudge"] => :nudge
     ["next"] => :next

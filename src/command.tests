@@ -10,6 +10,7 @@ test parse {
   "restart"   => :restart
   "afresh"    => :afresh
   "moves"     => :moves
+  "best"      => :best
   "hint"      => :hint
   "h"         => :hint
   "nudge"     => :nudge

@@ -52,9 +52,11 @@ test "play that the rules forbid is refused, even away from the current palace" 
 type ModelPage {
   sent: List<Text> = [],
   is_won: Bool = false,
-  help: Size = 0,                 // This is a position in `help_words`.
-  wins: List<(Size, Size)> = [],  // It keeps the help and the length of every win.
+  help: Size = 0,             // This is a position in `help_words`.
+  wins: List<ModelWin> = [],  // It keeps every win, in order.
 }
+
+type ModelWin { help: Size, sent: List<Text> }
 
 const help_words = ["unaided", "with hints", "with nudges"]
 
@@ -62,9 +64,10 @@ fn ModelPage.follow(edit self, line: Str, reply: Str) {
   if reply.starts_with("You send") {
     @sent.push(line)
     @is_won = reply.contains("You won")
-    if @is_won { @wins.push((@help, @sent.size)) }
+    if @is_won { @wins.push(ModelWin { help: @help, sent: @sent }) }
   }
 
+  if line == "best" { expect reply == @best_reply() }
   if line == "hint" and not @is_won { @help = max(@help, 1) }
   if line == "nudge" and not @is_won { @help = 2 }
   if line == "afresh" { @help = 0 }
@@ -73,9 +76,20 @@ fn ModelPage.follow(edit self, line: Str, reply: Str) {
   if line is "undo" | "restart" | "afresh" { @is_won = false }
 }
 
+// The sort is stable, so the earlier of two equal wins comes first.
+fn ModelPage.best(self) -> ModelWin? { @wins.sorted_by(won => (won.help, won.sent.size)).first() }
+
+fn ModelPage.best_reply(self) -> Text {
+  best = @best() else return "You haven't won here yet."
+  "Your best: {best.sent.size} exchanges, {help_words[best.help]}. It went: {best.sent.join(" ")}."
+}
+
 fn ModelPage.marks(self) -> Text {
   var marks = List<Text>()
-  if @wins.min() is some((help, size)) { marks.push("won in {size}, {help_words[help]}") }
+  if @best() is some(best) {
+    marks.push("won in {best.sent.size}, {help_words[best.help]}")
+  }
+
   if @sent.size > 0 and not @is_won { marks.push("in progress, {@sent.size} sent") }
   marks.join("; ")
 }
@@ -85,7 +99,7 @@ table Place | number: campaign.Number | short_win: Str                        | 
   looped    | 11                      | "3,5,6,4,3,7,2,4,6,4,6,4,3,7,3,2,4,3" | "3,5,6,5,7,4,6,2,4,2,3,4,6,4,3,7,3,2,4,3"
 }
 
-type Word = undo | restart | afresh | hint | nudge
+type Word = undo | restart | afresh | hint | nudge | best
 type Numeral = Int where 1 <= it <= 5
 type Action = say(Word) | send(Numeral) | win(is_short: Bool) | visit(Place) | run_again
 type Actions = List<Action> where it.size <= 20

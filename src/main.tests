@@ -85,6 +85,19 @@ test "quitting doesn't clear help" with scenarios {
   })
 }
 
+// The version before `best` saved this, after palace 3, a hint and a win.
+const earlier_ledger = `{"current":3,"palaces":[{"number":3,"sent":[2,4,1,3,2,3,2,5],"hints":1,`
+  + `"was_nudged":false,"best":{"sent":[2,4,1,3,2,3,2,5],"help":"hints"}}]}`
+
+test "best lists a win that an earlier version saved" with scenarios {
+  with_tool(() => {
+    write_file("book", earlier_ledger)
+    expect played("--ledger book", "best")
+      .ends_with("\n\nYour best: 8 exchanges, with hints.\nIt went: 2 4 1 3 2 3 2 5.\n\n")
+    expect read_file("book") == earlier_ledger
+  })
+}
+
 test "a run begins in PALACE, or else where the last one was" with scenarios {
   with_tool(() => {
     _ = played("--ledger book", "1,palace 2,1")

@@ -24,6 +24,7 @@ const help = """
   1, or send two peacocks   make an exchange, by its number or by its gifts
   undo, restart             take back one exchange, or all of them
   moves                     list the exchanges that you've made here
+  best                      list the exchanges of your best win here
   hint                      learn a hidden quantity that most exchanges keep
   nudge                     be told the next move
   afresh                    restart, and clear this palace's hints and nudges
@@ -125,6 +126,7 @@ fn Session.obey(edit self, order: Command) -> List<Text> {
       @arrival()
     }
     :moves => @moves()
+    :best => @recall_best()
     :hint => @reveal_hint()
     :nudge => @nudge()
     :next =>
@@ -174,7 +176,17 @@ fn Session.explain(self, entry: Entry, refusal: Refusal) -> Text {
 
 fn Session.moves(self) -> List<Text> {
   if @page.game.history.is_empty() { return ["Nothing has been sent."] }
-  paragraph("So far: {@page.game.history.map(step => "{step.entry + 1}").join(" ")}.")
+  route_lines("So far", @page.game.history)
+}
+
+fn Session.recall_best(self) -> List<Text> {
+  best = @page.best else return ["You haven't won here yet."]
+  var lines: List<Text> = ["Your best: {best.summary()}."]
+  lines + route_lines("It went", best.route)
+}
+
+fn route_lines(label: Str, route: [Step]) -> List<Text> {
+  paragraph("{label}: {route.map(step => "{step.entry + 1}").join(" ")}.")
 }
 
 fn Session.reveal_hint(edit self) -> List<Text> {
@@ -331,7 +343,7 @@ spec fn is_obeyed(order: Command, before: Session, after: Session) -> Bool {
       and after.page.hints == before.page.hints
       and after.page.best == before.page.best
       and after.page.was_nudged == (before.page.was_nudged or not before.page.game.is_won())
-    :moves | :palaces | :look | :help => after == before
+    :moves | :best | :palaces | :look | :help => after == before
     :quit => after == Session { ..before, is_over: true }
   }
 }

@@ -36,6 +36,7 @@ test "a line that names no exchange leaves the game as it was" {
       "hint",
       "nudge",
       "moves",
+      "best",
       "look",
       "",
       "help",
@@ -240,3 +241,41 @@ test "the list has just the invented palaces that have a mark, by number" {
       + "161  {campaign.chapter(161).title}  in progress, 1 sent "
       + "From 9 on, a palace is invented for any number you like. Palaces won: 1."
 }
+
+test "best has nothing to show before a win, and takes nothing after it" {
+  expect answer_to(each("best", "1,2,BEST")) == "You haven't won here yet."
+  expect answer_to("1,2,best 2").starts_with("The footman looks blank.")
+  expect answer_to("best,1,2,BEST,best 2,moves") == "So far: 1 2."
+}
+
+test "best lists this palace's best win, whatever has happened since" {
+  since = each("look", "undo", "restart,5", "afresh", "next,best,palace 1")
+  expect answer_to("5,undo,{lodge_win},{since},best")
+    == "Your best: 5 exchanges, unaided. It went: 1 2 3 1 4."
+  expect answer_to("5,undo,{lodge_win},best,next,best") == "You haven't won here yet."
+  expect answer_to("nudge,{lodge_win},{since},best")
+    == "Your best: 5 exchanges, with nudges. It went: 1 2 3 1 4."
+}
+
+test "best lists the earlier of two equal wins" {
+  played = "palace 2,1,2,3,1,3,2,1,restart,1,3,2,1,3,2,1,best"
+  expect answer_to(played) == "Your best: 7 exchanges, unaided. It went: 1 2 3 1 3 2 1."
+  expect answer_to("{played},moves") == "So far: 1 3 2 1 3 2 1."
+}
+
+test "best lists a longer win that had less help" {
+  expect answer_to("palace 11,{win_in_20},restart,hint,{win_in_18},best")
+    == "Your best: 20 exchanges, unaided. It went: 3 5 6 5 7 4 6 2 4 2 3 4 6 4 3 7 3 2 4 3."
+}
+
+test "a long best win is wrapped" {
+  var session = Session(11)
+  for line in "3{",5,2".repeat(10)}{win_in_18[1..]}".split(',') { _ = session.respond(line) }
+  expect session.respond("best") == [
+    "Your best: 38 exchanges, unaided.",
+    "It went: 3{" 5 2".repeat(10)} 5 6 4 3 7 2 4 6 4 6 4 3 7",
+    "3 2 4 3.",
+  ]
+}
+
+test "the help lists best" { expect answer_to("help").contains("\nbest  ") }
