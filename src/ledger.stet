@@ -14,6 +14,7 @@ pub data SavedPage {
   sent: List<Int>,
   hints: Size,
   was_nudged: Bool,
+  recalled_help: Help?,
   best: SavedWin?,
 }
 
@@ -25,6 +26,7 @@ pub table Foul     | words: LogLine {
   extra_hints      | "has more hints than there are"
   false_win        | "has a best win that doesn't win"
   lost_win         | "has a win that its best win leaves out"
+  false_recall     | "recalls help that its best win didn't have"
   repeated         | "is listed twice"
 }
 

@@ -30,7 +30,7 @@ fn foul_in(palaces: List<SavedPage>) -> Foul? {
 }
 
 fn lodge(sent: List<Int> = [], hints: Size = 0, best: SavedWin? = none) -> SavedPage {
-  SavedPage { number: 1, sent, hints, was_nudged: false, best }
+  SavedPage { number: 1, sent, hints, was_nudged: false, recalled_help: none, best }
 }
 
 test "play that the rules forbid is refused, even away from the current palace" {
@@ -46,6 +46,20 @@ test "play that the rules forbid is refused, even away from the current palace" 
   expect foul_in([lodge(route)]) == :lost_win
   expect foul_in([lodge(route, 0, best)]) == :lost_win
   expect foul_in([lodge([1]), lodge([5])]) == :repeated
+}
+
+test "recalled help is refused unless the best win had it" {
+  help = each(Help.all)
+  recalled_help = each(Help.all)
+  won = lodge(best: SavedWin { sent: [1, 2, 3, 1, 4], help })
+  foul = foul_in([SavedPage { ..won, recalled_help }])
+  if recalled_help == help and help != :unaided {
+    expect foul is none
+  } else {
+    expect foul == :false_recall
+  }
+
+  expect foul_in([SavedPage { ..lodge(), recalled_help }]) == :false_recall
 }
 
 // The model follows the ticket's words, and learns what happened only from the game's replies.
@@ -68,6 +82,7 @@ fn ModelPage.follow(edit self, line: Str, reply: Str) {
   }
 
   if line == "best" { expect reply == @best_reply() }
+  if line == "best" and @best() is some(best) { @help = max(@help, best.help) }
   if line == "hint" and not @is_won { @help = max(@help, 1) }
   if line == "nudge" and not @is_won { @help = 2 }
   if line == "afresh" { @help = 0 }

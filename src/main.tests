@@ -98,6 +98,16 @@ test "best lists a win that an earlier version saved" with scenarios {
   })
 }
 
+test "the help that best brings back is saved before the win is shown" with scenarios {
+  with_tool(() => {
+    help = each("hint", "nudge")
+    game = started("--ledger book")
+    type_until(game, "{help},1,2,3,1,4,afresh,best", "It went: 1 2 3 1 4.")
+    kill(game)
+    expect played("--ledger book", "1,2,3,1,4").contains("This win: 5 exchanges, with {help}s.")
+  })
+}
+
 test "a run begins in PALACE, or else where the last one was" with scenarios {
   with_tool(() => {
     _ = played("--ledger book", "1,palace 2,1")
@@ -154,7 +164,9 @@ test "a save that fails ends the game in place of its reply" with scenarios {
     game = started("--ledger book")
     type_until(game, "1", "You send two peacocks")
     set_disk_fault(each(:full, :error))
-    type_until(game, "2 5,4,moves", "So far: 1.")  // These change nothing, so they aren't saved.
+
+    // These change nothing, so they aren't saved.
+    type_until(game, "2 5,4,best,moves", "So far: 1.")
 
     shown = game.stdout()
     good = read_file("book")

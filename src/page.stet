@@ -15,6 +15,7 @@ pub type Page {
   pub readonly game: Game,
   pub readonly hints: List<Hint> = [],  // These are the ones that have been revealed.
   pub readonly was_nudged: Bool = false,
+  pub readonly recalled_help: Help? = none,  // Seeing the best win brought this back.
   pub readonly best: Win? = none,
 }
   // Every hint on show is true of the palace that's being played.
@@ -30,12 +31,16 @@ pub type Page {
     wins(@game.palace.puzzle, @game.palace.puzzle.start, best.route)
   }
   claim if @game.is_won() and not @game.history.is_empty() {
-    is_no_worse(@best, Win { route: @game.history, help: help_from(@hints, @was_nudged) })
+    is_no_worse(@best, Win {
+      route: @game.history,
+      help: help_from(@hints, @was_nudged, @recalled_help),
+    })
   }
+  claim if @recalled_help is some(recalled) { recalled != :unaided and @best?.help == recalled }
 
 pub fn Page.new(number: campaign.Number) -> Page {
   claim result.number == number and result.game.history.is_empty() and result.hints.is_empty()
-  claim not result.was_nudged and result.best is none
+  claim not result.was_nudged and result.recalled_help is none and result.best is none
 
   chapter = campaign.chapter(number)
   Page { number, title: chapter.title, story: chapter.story, game: Game(chapter.palace) }
@@ -48,8 +53,9 @@ pub fn Page.is_blank(self) -> Bool {
   @game.history.is_empty() and @hints.is_empty() and not @was_nudged and @best is none
 }
 
-fn help_from(hints: [Hint], was_nudged: Bool) -> Help {
-  if was_nudged { :nudges } else if hints.is_empty() { :unaided } else { :hints }
+fn help_from(hints: [Hint], was_nudged: Bool, recalled: Help?) -> Help {
+  if was_nudged or recalled is some(:nudges) { return :nudges }
+  if not hints.is_empty() or recalled is some(:hints) { :hints } else { :unaided }
 }
 
 // Returns none unless the attempt stands won.
@@ -57,12 +63,13 @@ pub fn Page.this_win(self) -> Win? {
   claim (result is not none) == @game.is_won()
   claim if result is some(won) {
     won.route == @game.history
-      and (won.help is :nudges) == @was_nudged
-      and (won.help is :unaided) == (@hints.is_empty() and not @was_nudged)
+      and (won.help is :nudges) == (@was_nudged or @recalled_help is some(:nudges))
+      and (won.help is :unaided)
+        == (@hints.is_empty() and not @was_nudged and @recalled_help is none)
   }
 
   if @game.is_won() {
-    Win { route: @game.history, help: help_from(@hints, @was_nudged) }
+    Win { route: @game.history, help: help_from(@hints, @was_nudged, @recalled_help) }
   } else {
     none
   }
@@ -74,7 +81,7 @@ pub fn Page.send(edit self, entry: Entry) {
 
   @game.send(entry)
   if not @game.is_won() { return }
-  won = Win { route: @game.history, help: help_from(@hints, @was_nudged) }
+  won = Win { route: @game.history, help: help_from(@hints, @was_nudged, @recalled_help) }
   if won.beats(@best) { @best = won }
 }
 
@@ -86,6 +93,7 @@ pub fn Page.begin_afresh(edit self) {
   @game.restart()
   @hints.clear()
   @was_nudged = false
+  @recalled_help = none
 }
 
 // Returns the next hint, and how many the palace has in all.
@@ -113,12 +121,21 @@ pub fn Page.nudge(edit self) -> Nudge? {
   nudge
 }
 
+// Returns the best win, to be shown. Its help then counts again, even if `afresh` had cleared it.
+pub fn Page.recall_best(edit self) -> Win? {
+  best = try @best
+  help = help_from(@hints, @was_nudged, @recalled_help)
+  if Int(best.help) > Int(help) { @recalled_help = best.help }
+  best
+}
+
 pub fn Page.saved(self) -> SavedPage {
   SavedPage {
     number: @number,
     sent: numbers_of(@game.history),
     hints: @hints.size,
     was_nudged: @was_nudged,
+    recalled_help: @recalled_help,
     best: @best.map(best => SavedWin { sent: numbers_of(best.route), help: best.help }),
   }
 }
@@ -145,9 +162,14 @@ pub fn Page.restore(saved: SavedPage) -> Page {
     best = Win { route: won.history, help: win.help }
   }
 
-  help = help_from(hints, saved.was_nudged)
+  recalled_help = saved.recalled_help
+  if recalled_help is some(recalled) and (recalled is :unaided or best?.help != recalled) {
+    fail Foul.false_recall
+  }
+
+  help = help_from(hints, saved.was_nudged, recalled_help)
   if game.is_won() and Win { route: game.history, help }.beats(best) { fail Foul.lost_win }
-  Page { ..blank, game, hints, was_nudged: saved.was_nudged, best }
+  Page { ..blank, game, hints, was_nudged: saved.was_nudged, recalled_help, best }
 }
 
 fn replay(palace: Palace, sent: [Int]) -> Game {

@@ -12,7 +12,7 @@ import ./letters
 import ./page { Page }
 import ./puzzle { Entry, Step, is_shortest_win }
 import ./tales
-import ./win { Win, is_no_worse }
+import ./win { Help, Win, is_no_worse }
 
 const introduction = """
   You and Queen Berengaria have been outdoing each other for years, and your palaces are full.
@@ -33,6 +33,7 @@ const help = """
   What you send leaves before the reply arrives. No room may overflow.
   Each palace stays as you left it, and keeps your best win: the one with the
   least help from hints and nudges, and then the fewest exchanges.
+  If you ask for best after afresh, any help that win had counts again.
   Start the game with --ledger FILE to keep all that between runs.
   """
 
@@ -179,8 +180,8 @@ fn Session.moves(self) -> List<Text> {
   route_lines("So far", @page.game.history)
 }
 
-fn Session.recall_best(self) -> List<Text> {
-  best = @page.best else return ["You haven't won here yet."]
+fn Session.recall_best(edit self) -> List<Text> {
+  best = @page.recall_best() else return ["You haven't won here yet."]
   var lines: List<Text> = ["Your best: {best.summary()}."]
   lines + route_lines("It went", best.route)
 }
@@ -326,10 +327,12 @@ spec fn is_obeyed(order: Command, before: Session, after: Session) -> Bool {
       and after.page.game.history.is_empty()
       and after.page.hints.is_empty()
       and not after.page.was_nudged
+      and after.page.recalled_help is none
       and after.page.best == before.page.best
     :hint => after.page.game == before.page.game
       and is_same_visit(before, after)
       and after.page.was_nudged == before.page.was_nudged
+      and after.page.recalled_help == before.page.recalled_help
       and after.page.best == before.page.best
       and before.page.hints.is_prefix_of(after.page.hints)
       and after.page.hints.size
@@ -343,7 +346,14 @@ spec fn is_obeyed(order: Command, before: Session, after: Session) -> Bool {
       and after.page.hints == before.page.hints
       and after.page.best == before.page.best
       and after.page.was_nudged == (before.page.was_nudged or not before.page.game.is_won())
-    :moves | :best | :palaces | :look | :help => after == before
+      and after.page.recalled_help == before.page.recalled_help
+    :best => after.page.game == before.page.game
+      and is_same_visit(before, after)
+      and after.page.hints == before.page.hints
+      and after.page.was_nudged == before.page.was_nudged
+      and after.page.best == before.page.best
+      and after.page.recalled_help == help_recalled_by_best(before.page)
+    :moves | :palaces | :look | :help => after == before
     :quit => after == Session { ..before, is_over: true }
   }
 }
@@ -366,6 +376,15 @@ spec fn is_sent_if_allowed(entry: Int, before: Session, after: Session) -> Bool 
     and is_outcome(exchange, before.page.game.hoard(), after.page.game.hoard())
 }
 
+// The best win's help is recalled unless as much is already on record.
+spec fn help_recalled_by_best(before: Page) -> Help? {
+  match before.best?.help {
+    some(:nudges) if not before.was_nudged => :nudges
+    some(:hints) if not before.was_nudged and before.hints.is_empty() => :hints
+    else => before.recalled_help
+  }
+}
+
 spec fn only_history_differs(before: Session, after: Session) -> Bool {
   has_same_help(before, after) and after.page.best == before.page.best
 }
@@ -374,6 +393,7 @@ spec fn has_same_help(before: Session, after: Session) -> Bool {
   is_same_visit(before, after)
     and after.page.hints == before.page.hints
     and after.page.was_nudged == before.page.was_nudged
+    and after.page.recalled_help == before.page.recalled_help
 }
 
 // The player is still in the same palace, and no other has changed.

@@ -279,3 +279,28 @@ test "a long best win is wrapped" {
 }
 
 test "the help lists best" { expect answer_to("help").contains("\nbest  ") }
+
+test "a helped win can't be copied from best to pass for a better one" {
+  escape = each("look", "1,undo", "5,restart", "next,palace 1", "hint", "best")
+  expect standing("nudge,{lodge_win},afresh,best,{escape},{lodge_win}")
+    == "5 exchanges, with nudges. Your best: 5 exchanges, with nudges."
+  expect standing("hint,{lodge_win},afresh,best,{escape},{lodge_win}")
+    == "5 exchanges, with hints. Your best: 5 exchanges, with hints."
+}
+
+test "best never lessens help, and reveals no hint" {
+  expect standing("hint,{lodge_win},afresh,{each("nudge,best", "best,nudge")},{lodge_win}")
+    == "5 exchanges, with nudges. Your best: 5 exchanges, with hints."
+  question = each("look", "hint")
+  expect answer_to("hint,{lodge_win},afresh,best,{question}") == answer_to(question)
+}
+
+test "an unaided best win can be looked at and then shortened" {
+  expect standing("palace 11,{win_in_20},{each("restart", "afresh")},best,{win_in_18}")
+    == "18 exchanges, unaided. Your best: 18 exchanges, unaided."
+}
+
+test "afresh clears the help that best brought back" {
+  expect standing("nudge,{lodge_win},afresh,best,afresh,{lodge_win}")
+    == "5 exchanges, unaided. Your best: 5 exchanges, unaided."
+}
