@@ -123,6 +123,16 @@ pub fn Page.nudge(edit self) -> Nudge? {
 
 // Returns the best win, to be shown. Its help then counts again, even if `afresh` had cleared it.
 pub fn Page.recall_best(edit self) -> Win? {
+  claim result == old @best and @best == old @best and @game == old @game
+  claim if result is some(shown) {
+    wins(@game.palace.puzzle, @game.palace.puzzle.start, shown.route)
+  }
+
+  // Copying the win that's shown can't pass for a better one.
+  claim if result is some(shown) {
+    is_no_worse(shown, Win { ..shown, help: help_from(@hints, @was_nudged, @recalled_help) })
+  }
+
   best = try @best
   help = help_from(@hints, @was_nudged, @recalled_help)
   if Int(best.help) > Int(help) { @recalled_help = best.help }
