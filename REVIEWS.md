@@ -58,3 +58,32 @@ These are deliberate, and README.md or NOTES.md tells of each.
   best win, so I'd keep it, and add the exception to rule 12. This is NOTES.md's open question.
 - **An edited ledger is believed.** Changing a best win's `"nudges"` to `"unaided"` passes, and so
   does an entry that has lost its `best`. That matters if friends compare ledgers.
+
+## 2027-01-07, at 1afd548
+I looked where the review above didn't, and found no new bug. The code hasn't changed since, so its
+four bugs are still open. One new thing is for the owner. Commas separate typed lines.
+
+### What I tried
+- The words of every hint in 10,000 palaces, with numbers up to 2^63, against a separate solver. All
+  27,763 were true, as were their reminders on each of the 2.2 million boards that can be reached.
+- Every line of up to four words from a list of 19, with counts, gifts, commas and commands, in two
+  positions. None made an exchange that it didn't name. Also odd PALACEs, and the last `next`.
+- Older builds: 4,100 palaces and their hints are as they were before ledgers, and 60 ledgers of
+  random play that the first build with `--ledger` saved all open with everything in them.
+- Whether any two of palaces 1 to 20,000 have the same book. Three pairs do, as below.
+- A real terminal, with Ctrl-C, Ctrl-D in mid-line, arrow keys and a hang-up. 300 signals at random
+  moments while saving: the ledger always opened, and a later save cleared the draft that was left.
+- During play: the ledger or its folder moved, its link pointed elsewhere, and its mode changed. No
+  win or exchange was lost, and no other ledger was overwritten. A save keeps the owner and mode.
+- As FILE: dangling and looping links, devices, and six 255-byte names that differ in the last byte,
+  all played at once. A ledger of 5,000 palaces opens in 4 s, and a save takes under 1 ms.
+
+### For the owner to decide
+- **Three invented palaces are the same puzzles as three tales.** Palace 108 is palace 3, 100 is 5,
+  and 157 is 6: the same rooms, gifts, book and goal, under another title and story. A player who
+  goes on by `next` gets each twice, and `Palaces won` counts both.
+  - Help in one also carries to its twin unrecorded, against the spirit of rule 12. Type `palace 3`,
+    `palace 108`, and follow eight nudges, which give 2 4 1 3 2 3 2 5. Then `palace 3` and the same
+    eight give `This win: 8 exchanges, unaided.`
+  - I don't count it as a bug: nothing promises that palaces differ, `afresh` allows the same
+    copying, and rule 10 forbids changing any of the six. Should README.md or NOTES.md tell of it?
