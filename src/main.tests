@@ -1,7 +1,7 @@
 // These tests run the real main on a simulated machine.
 import server/scenarios {
   CommandResult, HostProcess, becomes_true, check_all_or_nothing, check_concurrent, read_file,
-  remove_file, set_disk_fault, run_command, start_command, write_file,
+  read_file_bytes, remove_file, set_disk_fault, run_command, start_command, write_file,
 }
 
 fn with_tool(scene: fn()) { scenarios.run(main, autostart: false, scene) }
@@ -186,6 +186,29 @@ test "a save doesn't replace a file that has taken the ledger's place" with scen
     write_file("book", "shopping list")
     game.type_text("1\n")
     expect game.wait_for_exit(1m) == 1 and read_file("book") == "shopping list"
+  })
+}
+
+const has_changed = "giraffe: can't save \"book\": it has changed since it was read\n"
+
+// Types a line that has to be saved, and expects the game to end and leave "book" as it is.
+fn expect_has_changed(game: HostProcess, line: Str) {
+  shown = game.stdout()
+  found = read_file_bytes("book")
+  game.type_text("{line}\n")
+  expect game.wait_for_exit(1m) == 1 and game.stdout() == shown
+  expect game.stderr() == has_changed
+  expect read_file_bytes("book") == found
+}
+
+test "a backup that's copied over the ledger in use is kept" with scenarios {
+  with_tool(() => {
+    _ = played("--ledger backup", "1,2,3,1,4,quit")
+    game = started("--ledger book")
+    type_until(game, "5", "You send a giraffe")
+    write_file("book", read_file("backup") else panic("it was just saved"))
+    expect_has_changed(game, "undo")
+    expect played("--ledger book", "best").contains("Your best: 5 exchanges, unaided.")
   })
 }
 

@@ -7,8 +7,10 @@ import signal
 import subprocess
 import time
 from concurrent.futures import ThreadPoolExecutor
+from pathlib import Path
 
 PROGRAM = os.environ["PROGRAM"]
+WIN = "1\n2\n3\n1\n4\n"
 signal.alarm(300)
 os.mkdir("ledgers")
 os.chdir("ledgers")
@@ -19,11 +21,14 @@ def run(*arguments, lines="", **options):
     return subprocess.run(command, input=lines, capture_output=True, text=True, **options)
 
 
+def shell(command):
+    subprocess.run(command, shell=True, check=True)
+
+
 class Game:
     def __init__(self, ledger):
-        self.process = subprocess.Popen(
-            [PROGRAM, "--ledger", ledger], stdin=subprocess.PIPE, stdout=subprocess.PIPE, text=True
-        )
+        pipes = {stream: subprocess.PIPE for stream in ["stdin", "stdout", "stderr"]}
+        self.process = subprocess.Popen([PROGRAM, "--ledger", ledger], text=True, **pipes)
         self.say("look")
 
     def say(self, line):
@@ -36,6 +41,14 @@ class Game:
                 return answer
             answer += printed
         raise AssertionError(f"the program ended after {line!r}")
+
+    def end_with(self, lines):
+        """Returns the exit code, the answers to these lines, and standard error."""
+        self.process.stdout.readline()  # A blank line follows the last answer.
+        self.process.stdin.write(lines)
+        self.process.stdin.close()
+        answers, errors = self.process.stdout.read(), self.process.stderr.read()
+        return self.process.wait(), answers, errors
 
     def kill(self):
         self.process.kill()
@@ -88,6 +101,40 @@ def check_a_failed_save_leaves_nothing():
     assert "So far: 1." in run("--ledger", "full", lines="moves\n").stdout
 
 
+def check_what_others_write_is_kept():
+    run("--ledger", "backup", lines=WIN)
+    run("--ledger", "other", lines="1\n")
+    message = 'giraffe: can\'t save "live": it has changed since it was read\n'
+    for command, kept in [
+        ("cp backup live", "Your best: 5 exchanges, unaided."),
+        ("cp backup copy && mv copy live", "Your best: 5 exchanges, unaided."),
+        ("echo shopping > live", "not a whole ledger"),
+        # This leaves the size and the date as they were.
+        ("touch -r live date && cp other live && touch -r date live", "So far: 1."),
+    ]:
+        game = Game("live")
+        game.say("5")
+        assert os.path.getsize("live") == os.path.getsize("other")
+        shell(command)
+        found = Path("live").read_bytes()
+        end = game.end_with("undo\n")
+        assert end == (1, "", message), (command, end)
+        assert Path("live").read_bytes() == found, command
+        after = run("--ledger", "live", lines="best\nmoves\n")
+        assert kept in after.stdout + after.stderr, (command, after)
+        os.remove("live")
+
+
+def check_a_touched_or_deleted_ledger_is_saved():
+    game = Game("touched")
+    game.say("1")
+    shell("touch touched && chmod 600 touched")
+    game.say("2")
+    os.remove("touched")
+    assert game.end_with("3\nquit\n")[0] == 0
+    assert "So far: 1 2 3." in run("--ledger", "touched", lines="moves\n").stdout
+
+
 def check_200_won_palaces_are_quick():
     game = Game("large")
     for number in range(11, 611, 3):  # The long palaces take the longest to invent.
@@ -112,4 +159,6 @@ check_no_file_without_the_option()
 check_rivals_are_refused_during_saves()
 check_one_of_several_creators_plays_on()
 check_a_failed_save_leaves_nothing()
+check_what_others_write_is_kept()
+check_a_touched_or_deleted_ledger_is_saved()
 check_200_won_palaces_are_quick()
