@@ -1,7 +1,11 @@
 // These tests run the real main on a simulated machine.
+import file_details
+import io
+import sim
+import system { FileTime }
 import server/scenarios {
-  CommandResult, HostProcess, becomes_true, check_all_or_nothing, check_concurrent, read_file,
-  read_file_bytes, remove_file, set_disk_fault, run_command, start_command, write_file,
+  CommandResult, HostProcess, becomes_true, check_all_or_nothing, check_concurrent, main_host,
+  read_file, read_file_bytes, remove_file, set_disk_fault, run_command, start_command, write_file,
 }
 
 fn with_tool(scene: fn()) { scenarios.run(main, autostart: false, scene) }
@@ -209,6 +213,88 @@ test "a backup that's copied over the ledger in use is kept" with scenarios {
     write_file("book", read_file("backup") else panic("it was just saved"))
     expect_has_changed(game, "undo")
     expect played("--ledger book", "best").contains("Your best: 5 exchanges, unaided.")
+  })
+}
+
+// What another program may do to "book", if it's there, between two of a game's lines.
+type Edit = keep | set_byte(at: u8, to: u8) | cut(at: u8) | append(List<u8>)
+type Meddling = write(Edit) | move_in(Edit) | touch | make_private | remove
+type Turns = List<List<Meddling>> where it.size <= 4 and it.all(turn => turn.size <= 3)
+
+fn Edit.applied_to(self, take contents: List<u8>) -> List<u8> {
+  match self {
+    :keep => {}
+    :set_byte(at, to) => if at < contents.size { contents[at] = to }
+    :cut(at) => contents.truncate(at)
+    :append(more) => contents.extend(more)
+  }
+
+  contents
+}
+
+// Whatever is written gets the date that "book" had.
+fn meddle(meddling: Meddling) {
+  was = file_details.metadata("book", follow: true) else return
+  match meddling {
+    :write(change) => {
+      contents = change.applied_to(io.read("book"))
+      file = io.open_to_write("book")
+      file.write_at(0, contents)
+      file.resize(contents.size)
+    }
+    :move_in(change) => io.save("book", change.applied_to(io.read("book")))
+    :touch => return file_details.set_times("book", FileTime.from_seconds(1), was.accessed)
+    :make_private => return file_details.chmod("book", 0o600)
+    :remove => return io.remove("book")
+  }
+
+  file_details.set_times("book", was.modified, was.accessed)
+}
+
+test "a save fails just when something else has written the ledger" (is_resumed: Bool, turns: Turns)
+    with scenarios {
+  with_tool(() => {
+    // This isn't spaced as the game would write it.
+    if is_resumed { write_file("book", `{ "current": 1, "palaces": [] }`) }
+    game = started("--ledger book")
+    for index, turn in turns {
+      ours = read_file_bytes("book")
+      for meddling in turn { main_host().run_function(() => meddle(meddling)) }
+      found = read_file_bytes("book")
+      if found is not none and (found != ours or turn.any(meddling => meddling is :move_in(_))) {
+        return expect_has_changed(game, "next")
+      }
+
+      type_until(game, "next", "== Palace {index + 2}:")
+    }
+
+    kill(game)
+    expect played("--ledger book", "").contains("== Palace {turns.size + 1}:")
+  })
+}
+
+test "a write during a save is kept, unless it comes just before the rename" with scenarios {
+  with_tool(() => {
+    var losses = 0
+    for operation in 1..=40 {
+      game = started("--ledger book")
+      (exit_code, write) = sim.pause_at_file_operation(
+        operation,
+        1m,
+        () => {
+          game.type_text("1\nquit\n")
+          game.wait_for_exit(1m)
+        },
+        _ => write_file("book", "shopping"),
+      )
+
+      if operation == 40 { expect write is none }  // So no operation was left out.
+      if exit_code != 0 { expect exit_code == 1 and game.stderr() == has_changed }
+      if write is not none and read_file("book") != "shopping" { losses += 1 }
+      remove_file("book")
+    }
+
+    expect losses <= 1
   })
 }
 
