@@ -34,6 +34,7 @@
     from its start.
 16. `best` makes no exchange, takes none back, and leaves my best win as it was.
 17. A ledger that an earlier version saved still opens, with everything in it.
+18. A save never overwrites what something else wrote there before that save began.
 
 ## Other rules that a player would notice
 - Every gift takes one place, and each kind belongs in one room, which it may share with other kinds.
@@ -54,7 +55,9 @@
 - A palace where I've only had a hint or a nudge has no mark in the list, but keeps that help.
 - A missing ledger is created, and a PALACE on the command line is saved, before the first board.
 - A ledger that can be read but not written is refused at the start.
-- A link to a ledger is the same ledger. If another file takes a ledger's place during play, the
-  next save fails and leaves that file alone.
+- A link to a ledger is the same ledger.
+- Another file that's moved into a ledger's place is a change, even if it has the same bytes. Writing
+  the same bytes into the ledger itself isn't.
+- A line that changes nothing, such as `look`, isn't saved, so it's answered even if FILE has changed.
 - Invented palaces go short, medium and long in turn: 8 to 11 exchanges, 11 to 15, and 16 to 22.
 - Case doesn't matter, a blank line shows the board, and the end of input quits.

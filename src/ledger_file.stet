@@ -11,46 +11,66 @@ import system { Disk, Overwrite }
 import unix { FileInfo }
 import ./ledger { Ledger }
 
-pub type LedgerFile { locked: io.File, pub readonly ledger: Ledger }
+pub type LedgerFile {
+  locked: io.File,
+  contents: List<u8>,  // This is what this game last read or saved.
+  pub readonly ledger: Ledger,
+}
 
 // Fails with the reason :busy if another game has the file.
 pub fn LedgerFile.open(path: Path, if_missing: Ledger) -> LedgerFile {
   locked = io.open_to_write(path, create: false) catch io.Error { reason: :missing, .. } {
-    created = save_locked(path, if_missing, :nothing) catch io.Error { reason: :exists, .. } {
+    first = json.encode(if_missing).into_bytes()
+    created = save_locked(path, first, over: none) catch io.Error { reason: :exists, .. } {
       fail io.error(path, :busy)
     }
 
-    return LedgerFile { locked: created, ledger: if_missing }
+    return LedgerFile { locked: created, contents: first, ledger: if_missing }
   }
 
   // Another game may have saved since this file was opened, and so let go of it.
   locked.lock(wait: 0s)
   if not is_at(path, locked) { fail io.error(path, :busy) }
 
-  ledger = json.decode_saved<Ledger>(locked.read_all(json.max_size))
+  contents = locked.read_all(json.max_size)
+  ledger = json.decode_saved<Ledger>(contents)
 
   // The last game may have ended before its save was safe from a power cut.
   io.sync_parent(file_details.resolve_link(path))
-  LedgerFile { locked, ledger }
+  LedgerFile { locked, contents, ledger }
 }
 
+// Fails with the reason :changed if something else has written the file, or taken its place.
 pub fn LedgerFile.save(edit self, path: Path, ledger: Ledger) {
   if ledger == @ledger { return }
 
-  // If some other file has taken this one's place, it isn't ours to replace.
-  overwrite: Overwrite = if is_at(path, @locked) { :writable } else { :nothing }
+  contents = json.encode(ledger).into_bytes()
 
   // A game that has lost the race to create this ledger can be in the way until it finds that out.
   var retries = backoff.Backoff.new(max_attempts: 10, first_delay: 10ms)
   loop {
-    @locked = save_locked(path, ledger, overwrite) catch e {
+    @locked = save_locked(path, contents, over: self) catch e {
       if e.reason is :busy and retries.wait() { continue }
-      fail e
+      fail if e.reason is :exists { io.error(path, :changed) } else { e }
     }
 
+    @contents = contents
     @ledger = ledger
     return
   }
+}
+
+// Says what a save may replace: nothing, if the ledger was deleted. It goes by the file's bytes,
+// since a copy may have the same size and date.
+fn LedgerFile.check_unchanged(self, path: Path) -> Overwrite {
+  named = file_details.metadata(path, follow: true) else return :nothing
+  if not named.is_same_file(file_details.metadata_of(@locked)) { fail io.error(path, :changed) }
+  found = @locked.read_all(@contents.size) catch io.Error { reason: :too_large, .. } {
+    fail io.error(path, :changed)
+  }
+
+  if found != @contents { fail io.error(path, :changed) }
+  :writable
 }
 
 fn is_at(path: Path, file: io.File) -> Bool {
@@ -59,7 +79,8 @@ fn is_at(path: Path, file: io.File) -> Bool {
 }
 
 // These are the steps of `io.save`, which has no way to lock its new file or to keep it open.
-fn save_locked(path: Path, ledger: Ledger, overwrite: Overwrite) -> io.File {
+fn save_locked(path: Path, contents: [u8], over: read LedgerFile?) -> io.File {
+  overwrite: Overwrite = if over is some(held) { held.check_unchanged(path) } else { :nothing }
   target = file_details.resolve_link(path)
   name = target.name() else fail io.error(path, :invalid)
   folder = match FileInfo.open_parent(target, :manage) {
@@ -74,8 +95,11 @@ fn save_locked(path: Path, ledger: Ledger, overwrite: Overwrite) -> io.File {
 
   {
     draft.lock(wait: 0s)
-    draft.add(json.encode(ledger))
+    draft.add(contents)
     draft.sync()
+
+    // The sync is slow, and something may have been written meanwhile.
+    if over is some(held) { _ = held.check_unchanged(path) }
     match Disk.publish(draft.handle, even_if_canceled: false, stays_open: true) {
       :done => {}
       :failed(reason) => fail io.error(path, reason)
