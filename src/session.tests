@@ -254,7 +254,7 @@ test "best lists this palace's best win, whatever has happened since" {
     == "Your best: 5 exchanges, unaided. It went: 1 2 3 1 4."
   expect answer_to("5,undo,{lodge_win},best,next,best") == "You haven't won here yet."
   expect answer_to("nudge,{lodge_win},{since},best")
-    == "Your best: 5 exchanges, with nudges. It went: 1 2 3 1 4."
+    == if since == "afresh" { "{nudged_best} {costs_nudges}" } else { nudged_best }
 }
 
 test "best lists the earlier of two equal wins" {
@@ -303,4 +303,30 @@ test "an unaided best win can be looked at and then shortened" {
 test "afresh clears the help that best brought back" {
   expect standing("nudge,{lodge_win},afresh,best,afresh,{lodge_win}")
     == "5 exchanges, unaided. Your best: 5 exchanges, unaided."
+}
+
+const nudged_best = "Your best: 5 exchanges, with nudges. It went: 1 2 3 1 4."
+const hinted_best = "Your best: 5 exchanges, with hints. It went: 1 2 3 1 4."
+const costs_nudges = "Having seen it, you count as playing with nudges until you type afresh."
+const costs_hints = "Having seen it, you count as playing with hints until you type afresh."
+
+test "best says that it costs an unaided win, once" {
+  var session = Session()
+  for line in "nudge,{lodge_win},best,afresh,1,2,3,1".split(',') { _ = session.respond(line) }
+  expect session.respond("best")
+    == ["Your best: 5 exchanges, with nudges.", "It went: 1 2 3 1 4.", costs_nudges]
+  expect session.respond("best").join(" ") == nudged_best
+  expect session.respond("4").join(" ").contains("This win: 5 exchanges, with nudges.")
+}
+
+test "best names the help that it brings back" {
+  expect answer_to("hint,{lodge_win},afresh,best") == "{hinted_best} {costs_hints}"
+  expect answer_to("nudge,{lodge_win},afresh,hint,best") == "{nudged_best} {costs_nudges}"
+}
+
+test "best tells of no cost when there's none" {
+  expect answer_to("nudge,{lodge_win},best") == nudged_best
+  expect answer_to("hint,{lodge_win},afresh,best,afresh,nudge,best") == hinted_best
+  expect answer_to("nudge,{lodge_win},afresh,best,afresh,{lodge_win},afresh,best")
+    == "Your best: 5 exchanges, unaided. It went: 1 2 3 1 4."
 }
