@@ -96,7 +96,10 @@ fn ModelPage.best(self) -> ModelWin? { @wins.sorted_by(won => (won.help, won.sen
 
 fn ModelPage.best_reply(self) -> Text {
   best = @best() else return "You haven't won here yet."
-  "Your best: {best.sent.size} exchanges, {help_words[best.help]}. It went: {best.sent.join(" ")}."
+  words = help_words[best.help]
+  listing = "Your best: {best.sent.size} exchanges, {words}. It went: {best.sent.join(" ")}."
+  if best.help <= @help { return listing }
+  "{listing} Having seen it, you count as playing {words} until you type afresh."
 }
 
 fn ModelPage.marks(self) -> Text {
@@ -116,7 +119,17 @@ table Place | number: campaign.Number | short_win: Str                        | 
 
 type Word = undo | restart | afresh | hint | nudge | best
 type Numeral = Int where 1 <= it <= 5
-type Action = say(Word) | send(Numeral) | win(is_short: Bool) | visit(Place) | run_again
+type Aid = hint | nudge
+
+type Action =
+  | say(Word)
+  | send(Numeral)
+  | win(is_short: Bool)
+  | win_and_begin_afresh(Aid)
+  | best_after(Word)
+  | visit(Place)
+  | run_again
+
 type Actions = List<Action> where it.size <= 20
 
 test "play across palaces and runs agrees with a plain model" (actions: Actions) {
@@ -128,6 +141,8 @@ test "play across palaces and runs agrees with a plain model" (actions: Actions)
       :say(word) => word.name
       :send(numeral) => "{numeral}"
       :win(is_short) => "restart,{if is_short { here.short_win } else { here.long_win }}"
+      :win_and_begin_afresh(aid) => "afresh,{aid.name},{here.short_win},afresh"
+      :best_after(word) => "{word.name},best"
       :visit(place) => "palace {place.number}"
       :run_again => "look"
     }

@@ -82,6 +82,9 @@ pub fn Session.respond(edit self, line: Str) -> List<Text> {
   claim if command.parse(line) returns order { is_obeyed(order, old self, self) }
   claim if command.parse(line) fails _ { self == old self }
 
+  // Help never rises unannounced.
+  claim if command.parse(line) returns order { tells_of_help(order, old @page, @page, result) }
+
   // Play in one palace never changes another.
   claim every palace: campaign.Number {
     palace == old @page.number or @written_page(palace) == (old self).written_page(palace)
@@ -105,6 +108,7 @@ pub fn Session.respond(edit self, line: Str) -> List<Text> {
 
 fn Session.obey(edit self, order: Command) -> List<Text> {
   claim is_obeyed(order, old self, self)
+  claim tells_of_help(order, old @page, @page, result)
 
   book = @page.game.puzzle().book
   match order {
@@ -383,6 +387,25 @@ spec fn help_recalled_by_best(before: Page) -> Help? {
     some(:hints) if not before.was_nudged and before.hints.is_empty() => :hints
     else => before.recalled_help
   }
+}
+
+// A hint or a nudge is asked for. Only `best` raises help besides, and it adds a line just then.
+spec fn tells_of_help(order: Command, before: Page, after: Page, reply: [Text]) -> Bool {
+  is_raised = after.number == before.number and Int(help_shown(after)) > Int(help_shown(before))
+  if order is :hint | :nudge { return true }
+  if order is not :best { return not is_raised }
+  best = before.best else return not is_raised and reply == ["You haven't won here yet."]
+
+  listing = ["Your best: {best.summary()}."] + route_lines("It went", best.route)
+  kind = if help_shown(after) is :nudges { "nudges" } else { "hints" }
+  warning = "Having seen it, you count as playing with {kind} until you type afresh."
+  reply == if is_raised { listing + [warning] } else { listing }
+}
+
+// This is the help that a win of this attempt would show, by `Page.this_win`'s claim.
+spec fn help_shown(page: Page) -> Help {
+  if page.was_nudged or page.recalled_help is some(:nudges) { return :nudges }
+  if page.hints.is_empty() and page.recalled_help is none { :unaided } else { :hints }
 }
 
 spec fn only_history_differs(before: Session, after: Session) -> Bool {
