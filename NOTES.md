@@ -1,10 +1,7 @@
 # Notes
 
 ## Open questions about the spec
-- **Is `best` help?** The ticket doesn't say, but it prints a way to win, so a nudged win could be
-  copied after `afresh` and count as unaided, against rule 12. We count it as just the help that the
-  best win had. So an unaided one is free to see: like `moves`, it only repeats the player's own
-  play, and if it counted, a player who looked and then shaved two off could not improve their best.
+None.
 
 ## Rules that must always hold
 1. An exchange takes away exactly the gifts that the book lists, and brings exactly the listed reply.
@@ -26,7 +23,8 @@
     play in one palace never changes another.
 12. A win never shows less help than I had: it's unaided only if the game told me nothing about how,
     or whether, I could still win there, beyond the plain board, since I first arrived or began
-    afresh. The verdict under a win, such as "It can be done in 18.", isn't help.
+    afresh. The verdict under a win, such as "It can be done in 18.", isn't help. Seeing my
+    best win counts as the help that it had, so seeing an unaided one is free.
 13. My best win is one that I really made, and is never lost or replaced by a worse one.
 14. With a ledger, whatever I've been shown is already saved. A save that fails leaves the last good
     ledger, and a file that's refused is left untouched.
@@ -35,6 +33,7 @@
 16. `best` makes no exchange, takes none back, and leaves my best win as it was.
 17. A ledger that an earlier version saved still opens, with everything in it.
 18. A save never overwrites what something else wrote there before that save began.
+19. `best` tells me whenever it raises my help, and at no other time.
 
 ## Other rules that a player would notice
 - Every gift takes one place, and each kind belongs in one room, which it may share with other kinds.

@@ -58,6 +58,9 @@ fn help_from(hints: [Hint], was_nudged: Bool, recalled: Help?) -> Help {
   if not hints.is_empty() or recalled is some(:hints) { :hints } else { :unaided }
 }
 
+// This is the help that a win of this attempt would show.
+pub fn Page.help(self) -> Help { help_from(@hints, @was_nudged, @recalled_help) }
+
 // Returns none unless the attempt stands won.
 pub fn Page.this_win(self) -> Win? {
   claim (result is not none) == @game.is_won()
@@ -68,11 +71,7 @@ pub fn Page.this_win(self) -> Win? {
         == (@hints.is_empty() and not @was_nudged and @recalled_help is none)
   }
 
-  if @game.is_won() {
-    Win { route: @game.history, help: help_from(@hints, @was_nudged, @recalled_help) }
-  } else {
-    none
-  }
+  if @game.is_won() { Win { route: @game.history, help: @help() } } else { none }
 }
 
 // Makes an exchange, or fails with the etiquette's Refusal.
@@ -134,8 +133,7 @@ pub fn Page.recall_best(edit self) -> Win? {
   }
 
   best = try @best
-  help = help_from(@hints, @was_nudged, @recalled_help)
-  if Int(best.help) > Int(help) { @recalled_help = best.help }
+  if Int(best.help) > Int(@help()) { @recalled_help = best.help }
   best
 }
 

@@ -185,9 +185,15 @@ fn Session.moves(self) -> List<Text> {
 }
 
 fn Session.recall_best(edit self) -> List<Text> {
+  had = @page.help()
   best = @page.recall_best() else return ["You haven't won here yet."]
   var lines: List<Text> = ["Your best: {best.summary()}."]
-  lines + route_lines("It went", best.route)
+  lines += route_lines("It went", best.route)
+  if @page.help() != had {
+    lines.push("Having seen it, you count as playing {best.help.words} until you type afresh.")
+  }
+
+  lines
 }
 
 fn route_lines(label: Str, route: [Step]) -> List<Text> {
