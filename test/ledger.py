@@ -16,9 +16,19 @@ os.mkdir("ledgers")
 os.chdir("ledgers")
 
 
-def run(*arguments, lines="", **options):
-    command = [PROGRAM, *arguments]
+def run(*arguments, lines="", prefix=(), **options):
+    command = [*prefix, PROGRAM, *arguments]
     return subprocess.run(command, input=lines, capture_output=True, text=True, **options)
+
+
+def run_bound(*arguments, lines=""):
+    """Runs as a player whom permissions bind, which root has to give up a right to be."""
+    prefix = ["setpriv", "--bounding-set=-dac_override"] if os.geteuid() == 0 else []
+    return run(*arguments, lines=lines, prefix=prefix)
+
+
+def assert_refused(game, name):
+    assert (game.returncode, game.stdout) == (1, "") and name in game.stderr, game
 
 
 def shell(command):
@@ -135,6 +145,25 @@ def check_a_touched_or_deleted_ledger_is_saved():
     assert "So far: 1 2 3." in run("--ledger", "touched", lines="moves\n").stdout
 
 
+def check_a_read_only_folder_is_refused():
+    shell("mkdir ro rw && ln -s ro/book into && ln -s ../rw/book ro/out")
+    run("--ledger", "ro/book", lines=WIN)
+    run("--ledger", "rw/book")
+    won = Path("ro/book").read_bytes()
+    os.chmod("ro", 0o555)
+    try:
+        for name in ["ro/book", "into"]:
+            assert_refused(run_bound("--ledger", name, lines="undo\n"), name)
+        assert run_bound("--ledger", "ro/out", lines="1\n").returncode == 0
+    finally:
+        os.chmod("ro", 0o755)
+
+    assert Path("ro/book").read_bytes() == won and sorted(os.listdir("ro")) == ["book", "out"]
+    saved = Path("rw/book").read_bytes()
+    assert "So far: 1." in run_bound("--ledger", "rw/book", lines="look\nmoves\n").stdout
+    assert Path("rw/book").read_bytes() == saved and os.listdir("rw") == ["book"]
+
+
 def check_200_won_palaces_are_quick():
     game = Game("large")
     for number in range(11, 611, 3):  # The long palaces take the longest to invent.
@@ -161,4 +190,5 @@ check_one_of_several_creators_plays_on()
 check_a_failed_save_leaves_nothing()
 check_what_others_write_is_kept()
 check_a_touched_or_deleted_ledger_is_saved()
+check_a_read_only_folder_is_refused()
 check_200_won_palaces_are_quick()
