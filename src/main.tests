@@ -149,6 +149,44 @@ test "forbidden play and a missing folder are refused" with scenarios {
   })
 }
 
+// Returns each name on the disk, with what it holds if it's a file.
+fn whole_disk() -> List<Text> {
+  names = main_host().run_function(() => io.walk(".", _ => true).map(entry => entry.path.display()))
+  names.map(name => "{name}: {read_file(name) else ""}")
+}
+
+test "a FILE is refused at the start, and left alone, just when it can't be saved" with scenarios {
+  with_tool(() => {
+    file_mode: Int? = each(none, 0o644, 0o444)  // With none, it's missing.
+    folder_mode = each(0o755, 0o555)
+    links_mode = each(0o755, 0o555)
+    name = each("saves/book", "links/link")
+    main_host().run_function(() => {
+      io.make_folders("saves")
+      io.make_folders("links")
+      file_details.make_symlink("../saves/book", "links/link")
+      if file_mode is some(mode) {
+        io.save("saves/book", earlier_ledger)
+        file_details.chmod("saves/book", mode)
+      }
+
+      file_details.chmod("saves", folder_mode)
+      file_details.chmod("links", links_mode)
+    })
+
+    before = whole_disk()
+    run = run_command("--ledger {name}", input: "look\n")
+    if folder_mode == 0o555 or file_mode == 0o444 {
+      expect run.exit_code == 1 and run.stdout == "" and run.stderr.contains(name)
+      expect whole_disk() == before
+    } else {
+      expect run.exit_code == 0 and (file_mode is none or whole_disk() == before)
+      _ = played("--ledger {name}", "palace 1,1")
+      expect played("--ledger saves/book", "moves").contains("So far: 1.")
+    }
+  })
+}
+
 test "a ledger has one game at a time" with scenarios {
   with_tool(() => {
     first = started("--ledger book")
