@@ -34,6 +34,7 @@ None.
 17. A ledger that an earlier version saved still opens, with everything in it.
 18. A save never overwrites what something else wrote there before that save began.
 19. `best` tells me whenever it raises my help, and at no other time.
+20. A FILE that plainly can't be saved is refused before any play, and nothing is created or changed.
 
 ## Other rules that a player would notice
 - Every gift takes one place, and each kind belongs in one room, which it may share with other kinds.
@@ -53,7 +54,6 @@ None.
 - No palace is locked.
 - A palace where I've only had a hint or a nudge has no mark in the list, but keeps that help.
 - A missing ledger is created, and a PALACE on the command line is saved, before the first board.
-- A ledger that can be read but not written is refused at the start.
 - A link to a ledger is the same ledger.
 - Another file that's moved into a ledger's place is a change, even if it has the same bytes. Writing
   the same bytes into the ledger itself isn't.

@@ -10,6 +10,7 @@ from concurrent.futures import ThreadPoolExecutor
 from pathlib import Path
 
 PROGRAM = os.environ["PROGRAM"]
+IS_ROOT = os.geteuid() == 0
 WIN = "1\n2\n3\n1\n4\n"
 signal.alarm(300)
 os.mkdir("ledgers")
@@ -22,8 +23,8 @@ def run(*arguments, lines="", prefix=(), **options):
 
 
 def run_bound(*arguments, lines=""):
-    """Runs as a player whom permissions bind, which root has to give up a right to be."""
-    prefix = ["setpriv", "--bounding-set=-dac_override"] if os.geteuid() == 0 else []
+    """Runs as a player whom permissions bind, which root has to give up some rights to be."""
+    prefix = ["setpriv", "--bounding-set=-dac_override,-fowner,-chown"] if IS_ROOT else []
     return run(*arguments, lines=lines, prefix=prefix)
 
 
@@ -164,6 +165,26 @@ def check_a_read_only_folder_is_refused():
     assert Path("rw/book").read_bytes() == saved and os.listdir("rw") == ["book"]
 
 
+def check_a_sticky_folder_needs_an_owner():
+    """Only root can run this, since it gives files away."""
+    for file_owner, folder_owner in [(0, 1234), (1234, 0), (1234, 1234)]:
+        shell("rm -rf sticky && mkdir -m 1775 sticky")
+        run("--ledger", "sticky/book")
+        os.chmod("sticky/book", 0o664)
+        shell(f"chown {file_owner} sticky/book && chown {folder_owner} sticky")
+        game = run_bound("--ledger", "sticky/book", lines="1\n")
+        if file_owner == folder_owner:
+            assert_refused(game, "sticky/book")
+        else:
+            assert game.returncode == 0, game
+        assert os.listdir("sticky") == ["book"]
+        assert run("--ledger", "sticky/book", lines="next\n").returncode == 0
+
+
+def check_a_pipe_is_refused():
+    assert_refused(run("--ledger", "/dev/stdout", timeout=60), "/dev/stdout")
+
+
 def check_200_won_palaces_are_quick():
     game = Game("large")
     for number in range(11, 611, 3):  # The long palaces take the longest to invent.
@@ -191,4 +212,7 @@ check_a_failed_save_leaves_nothing()
 check_what_others_write_is_kept()
 check_a_touched_or_deleted_ledger_is_saved()
 check_a_read_only_folder_is_refused()
+if IS_ROOT:
+    check_a_sticky_folder_needs_an_owner()
+check_a_pipe_is_refused()
 check_200_won_palaces_are_quick()
