@@ -187,6 +187,14 @@ test "a FILE is refused at the start, and left alone, just when it can't be save
   })
 }
 
+test "a FILE that ends in a slash is refused, and nothing is created" with scenarios {
+  with_tool(() => {
+    before = whole_disk()
+    expect run_command("--ledger saves/", input: "1\n") == refusal(`"saves/": it isn't a folder`)
+    expect whole_disk() == before
+  })
+}
+
 test "a ledger has one game at a time" with scenarios {
   with_tool(() => {
     first = started("--ledger book")
