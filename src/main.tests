@@ -160,11 +160,13 @@ test "a FILE is refused at the start, and left alone, just when it can't be save
     file_mode: Int? = each(none, 0o644, 0o444)  // With none, it's missing.
     folder_mode = each(0o755, 0o555)
     links_mode = each(0o755, 0o555)
-    name = each("saves/book", "links/link")
+    folder_ending = each("", "/", "//", "/.")  // Only a folder can be named with one of these.
+    name = each("saves/book{folder_ending}", "links/link{folder_ending}", "links/chain")
     main_host().run_function(() => {
       io.make_folders("saves")
       io.make_folders("links")
       file_details.make_symlink("../saves/book", "links/link")
+      file_details.make_symlink(system.any_path("link{folder_ending}"), "links/chain")
       if file_mode is some(mode) {
         io.save("saves/book", earlier_ledger)
         file_details.chmod("saves/book", mode)
@@ -176,7 +178,7 @@ test "a FILE is refused at the start, and left alone, just when it can't be save
 
     before = whole_disk()
     run = run_command("--ledger {name}", input: "look\n")
-    if folder_mode == 0o555 or file_mode == 0o444 {
+    if folder_mode == 0o555 or file_mode == 0o444 or folder_ending != "" {
       expect run.exit_code == 1 and run.stdout == "" and run.stderr.contains(name)
       expect whole_disk() == before
     } else {
