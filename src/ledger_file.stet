@@ -106,6 +106,7 @@ type Draft { file: io.File, folder: OpenFile, target: Path }
 
 fn Draft.new(path: Path, overwrite: Overwrite) -> Draft {
   target = file_details.resolve_link(path)
+  if target.display().ends_with("/") { fail io.error(path, :not_folder) }  // `name` would drop it.
   name = target.name() else fail io.error(path, :invalid)
   folder = match FileInfo.open_parent(target, :manage) {
     :ok(opened) => opened
