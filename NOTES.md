@@ -54,7 +54,8 @@ None.
 - No palace is locked.
 - A palace where I've only had a hint or a nudge has no mark in the list, but keeps that help.
 - A missing ledger is created, and a PALACE on the command line is saved, before the first board.
-- A link to a ledger is the same ledger.
+- A symbolic link to a ledger is the same ledger, while a hard link is a separate copy from the first
+  save on. Until that save, a game on one of the two names keeps a game on the other out.
 - Another file that's moved into a ledger's place is a change, even if it has the same bytes. Writing
   the same bytes into the ledger itself isn't.
 - A line that changes nothing, such as `look`, isn't saved, so it's answered even if FILE has changed.

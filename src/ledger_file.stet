@@ -2,7 +2,8 @@
 //
 // The lock is on the ledger itself, so it holds under any other name for that file, leaves nothing
 // beside it, and ends when the game does. A save puts a new file in the old one's place, so it
-// locks the new one first, and there's no moment at which another game could take it.
+// locks the new one first, and there's no moment at which another game could take it. A hard link
+// stays with the old file, and so becomes a separate copy.
 import backoff
 import file_details
 import io

@@ -185,6 +185,16 @@ def check_a_pipe_is_refused():
     assert_refused(run("--ledger", "/dev/stdout", timeout=60), "/dev/stdout")
 
 
+def check_only_a_symbolic_link_stays_the_same_ledger():
+    run("--ledger", "a", lines="1\nquit\n")
+    shell("ln a b && ln -s a c")
+    assert run("--ledger", "a", lines="look\n").returncode == 0 and os.path.samefile("a", "b")
+    run("--ledger", "a", lines="2\n3\n1\n4\nquit\n")
+    assert "Your best: 5 exchanges, unaided." in run("--ledger", "c", lines="best\n").stdout
+    copy = run("--ledger", "b", lines="best\nmoves\n").stdout
+    assert copy.endswith("You haven't won here yet.\n\nSo far: 1.\n\n"), copy
+
+
 def check_200_won_palaces_are_quick():
     game = Game("large")
     for number in range(11, 611, 3):  # The long palaces take the longest to invent.
@@ -215,4 +225,5 @@ check_a_read_only_folder_is_refused()
 if IS_ROOT:
     check_a_sticky_folder_needs_an_owner()
 check_a_pipe_is_refused()
+check_only_a_symbolic_link_stays_the_same_ledger()
 check_200_won_palaces_are_quick()
