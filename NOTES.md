@@ -58,6 +58,7 @@ None.
   save on. Until that save, a game on one of the two names keeps a game on the other out.
 - Another file that's moved into a ledger's place is a change, even if it has the same bytes. Writing
   the same bytes into the ledger itself isn't.
+- A ledger that's made read-only during play hasn't changed, but its next save is denied.
 - A line that changes nothing, such as `look`, isn't saved, so it's answered even if FILE has changed.
 - Invented palaces go short, medium and long in turn: 8 to 11 exchanges, 11 to 15, and 16 to 22.
 - Case doesn't matter, a blank line shows the board, and the end of input quits.
