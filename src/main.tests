@@ -112,6 +112,20 @@ test "the help that best brings back is saved before the win is shown" with scen
   })
 }
 
+test "the help that best brings back is saved as recalled_help, and isn't announced again"
+    with scenarios {
+  with_tool(() => {
+    _ = played("--ledger book", "nudge,1,2,3,1,4,afresh,best")
+    expect read_file("book")
+      == `{"current":1,"palaces":[{"number":1,"sent":[],"hints":0,"was_nudged":false,`
+        + `"recalled_help":"nudges","best":{"sent":[1,2,3,1,4],"help":"nudges"}}]}`
+
+    output = played("--ledger book", "best,1,2,3,1,4")
+    expect output.contains("\n\nYour best: 5 exchanges, with nudges.\nIt went: 1 2 3 1 4.\n\n")
+    expect output.contains("This win: 5 exchanges, with nudges.")
+  })
+}
+
 test "a run begins in PALACE, or else where the last one was" with scenarios {
   with_tool(() => {
     _ = played("--ledger book", "1,palace 2,1")
@@ -146,6 +160,16 @@ test "forbidden play and a missing folder are refused" with scenarios {
       == refusal("bad: palace 1 has an exchange that the rules forbid")
     expect read_file("bad") == forged
     expect run_command("--ledger attic/book") == refusal(`"attic/book": no such file or folder`)
+  })
+}
+
+test "a ledger that lists a palace twice is refused, and left as it was" with scenarios {
+  with_tool(() => {
+    repeated = `{"current":1,"palaces":[{"number":1,"sent":[1],"hints":0,"was_nudged":false},`
+      + `{"number":1,"sent":[5],"hints":0,"was_nudged":false}]}`
+    write_file("bad", repeated)
+    expect run_command("--ledger bad") == refusal("bad: palace 1 is listed twice")
+    expect read_file("bad") == repeated
   })
 }
 
@@ -261,6 +285,16 @@ test "a backup that's copied over the ledger in use is kept" with scenarios {
     write_file("book", read_file("backup") else panic("it was just saved"))
     expect_has_changed(game, "undo")
     expect played("--ledger book", "best").contains("Your best: 5 exchanges, unaided.")
+  })
+}
+
+test "a line that changes nothing is answered, even if the ledger has changed" with scenarios {
+  with_tool(() => {
+    game = started("--ledger book")
+    type_until(game, "1", "You send two peacocks")
+    write_file("book", "shopping\n")
+    type_until(game, "moves,quit", "So far: 1.")
+    expect game.wait_for_exit(1m) == 0 and read_file("book") == "shopping\n"
   })
 }
 

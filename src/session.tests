@@ -116,6 +116,14 @@ test "nothing more is sent or hinted after a win" {
   expect last_answer(["1", "2", "3", "1", "4", each("hint", "nudge")]).ends_with("You've won.")
 }
 
+test "after a win, an exchange that isn't in the book is still refused for that" {
+  expect answer_to("{lodge_win},9") == "The Book's exchanges are numbered 1 to 5."
+  expect answer_to("{lodge_win},9,three peacocks")
+    == "The Book has no entry for three peacocks. It simply isn't done."
+  expect answer_to("{lodge_win},9,three peacocks,5")
+    == "You have what you wanted. Don't start her off again."
+}
+
 test "undo and restart still work after a win" {
   expect last_answer(["1", "2", "3", "1", "4", "undo", "look"])
     == last_answer(["1", "2", "3", "1", "look"])
@@ -153,6 +161,21 @@ test "a palace that doesn't exist leaves the game as it was" {
   expect last_answer(["1", each("palace 0", "palace x", "palace 9223372036854775808"), "look"])
     == last_answer(["1", "look"])
   expect last_answer(["palace {Int.max_value()}", "next"]) == "There are, at last, no more palaces."
+}
+
+test "the palaces are numbered from 1" {
+  played = "1,{each("palace 0", "palace -3", "palace 0,palace -3")}"
+  expect answer_to(played) == "The palaces are numbered from 1."
+  expect answer_to("{played},moves") == "So far: 1."
+}
+
+test "two palaces that are the same puzzle each have their own help and wins" {
+  played = "palace 108,nudge,palace 3,2,4,1,3,2,3,2,5"
+  expect answer_to(played).contains("This win: 8 exchanges, unaided.")
+  expect answer_to("{played},palace 108,best") == "You haven't won here yet."
+
+  list = answer_to("{played},palace 108,best,palaces")
+  expect not list.contains("108") and list.ends_with("Palaces won: 1.")
 }
 
 // The lodge is palace 1, and the other two are wins of palace 11.

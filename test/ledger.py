@@ -11,6 +11,8 @@ from pathlib import Path
 
 PROGRAM = os.environ["PROGRAM"]
 IS_ROOT = os.geteuid() == 0
+# This prefix runs the game as a player whom permissions bind. Root has to give up some rights.
+BOUND = ["setpriv", "--bounding-set=-dac_override,-fowner,-chown"] if IS_ROOT else []
 WIN = "1\n2\n3\n1\n4\n"
 signal.alarm(300)
 os.mkdir("ledgers")
@@ -23,9 +25,7 @@ def run(*arguments, lines="", prefix=(), **options):
 
 
 def run_bound(*arguments, lines=""):
-    """Runs as a player whom permissions bind, which root has to give up some rights to be."""
-    prefix = ["setpriv", "--bounding-set=-dac_override,-fowner,-chown"] if IS_ROOT else []
-    return run(*arguments, lines=lines, prefix=prefix)
+    return run(*arguments, lines=lines, prefix=BOUND)
 
 
 def assert_refused(game, name):
@@ -37,9 +37,9 @@ def shell(command):
 
 
 class Game:
-    def __init__(self, ledger):
+    def __init__(self, ledger, prefix=()):
         pipes = {stream: subprocess.PIPE for stream in ["stdin", "stdout", "stderr"]}
-        self.process = subprocess.Popen([PROGRAM, "--ledger", ledger], text=True, **pipes)
+        self.process = subprocess.Popen([*prefix, PROGRAM, "--ledger", ledger], text=True, **pipes)
         self.say("look")
 
     def say(self, line):
@@ -146,6 +146,17 @@ def check_a_touched_or_deleted_ledger_is_saved():
     assert "So far: 1 2 3." in run("--ledger", "touched", lines="moves\n").stdout
 
 
+def check_a_ledger_made_read_only_is_not_saved():
+    game = Game("kept", prefix=BOUND)
+    game.say("1")
+    saved = Path("kept").read_bytes()
+    os.chmod("kept", 0o444)
+    assert "So far: 1." in game.say("moves")
+    end = game.end_with("2\n")
+    assert end == (1, "", 'giraffe: can\'t save "kept": access is denied\n'), end
+    assert Path("kept").read_bytes() == saved
+
+
 def check_a_read_only_folder_is_refused():
     shell("mkdir ro rw && ln -s ro/book into && ln -s ../rw/book ro/out")
     run("--ledger", "ro/book", lines=WIN)
@@ -221,6 +232,7 @@ check_one_of_several_creators_plays_on()
 check_a_failed_save_leaves_nothing()
 check_what_others_write_is_kept()
 check_a_touched_or_deleted_ledger_is_saved()
+check_a_ledger_made_read_only_is_not_saved()
 check_a_read_only_folder_is_refused()
 if IS_ROOT:
     check_a_sticky_folder_needs_an_owner()
