@@ -133,7 +133,7 @@ pub fn Page.recall_best(edit self) -> Win? {
   }
 
   best = try @best
-  if Int(best.help) > Int(@help()) { @recalled_help = best.help }
+  if best.help.rank() > @help().rank() { @recalled_help = best.help }
   best
 }
 

@@ -12,7 +12,7 @@ import ./letters
 import ./page { Page }
 import ./puzzle { Entry, Step, is_shortest_win }
 import ./tales
-import ./win { Help, Win, is_no_worse }
+import ./win { Help, Win, is_more_help, is_no_worse }
 
 const introduction = """
   You and Queen Berengaria have been outdoing each other for years, and your palaces are full.
@@ -397,7 +397,8 @@ spec fn help_recalled_by_best(before: Page) -> Help? {
 
 // A hint or a nudge is asked for. Only `best` raises help besides, and it adds a line just then.
 spec fn tells_of_help(order: Command, before: Page, after: Page, reply: [Text]) -> Bool {
-  is_raised = after.number == before.number and Int(help_shown(after)) > Int(help_shown(before))
+  is_raised =
+    after.number == before.number and is_more_help(help_shown(after), than: help_shown(before))
   if order is :hint | :nudge { return true }
   if order is not :best { return not is_raised }
   best = before.best else return not is_raised and reply == ["You haven't won here yet."]

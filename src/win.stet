@@ -1,11 +1,17 @@
 // A win, and what makes one better than another.
 import ./puzzle { Step }
 
-// These run from the least help to the most.
 pub table Help | words: Str {
   unaided      | "unaided"
   hints        | "with hints"
   nudges       | "with nudges"
+}
+
+// More help has a higher rank.
+pub table Help.rank(self) -> Int {
+  :unaided => 0
+  :hints   => 1
+  :nudges  => 2
 }
 
 pub data Win { route: List<Step>, help: Help }
@@ -15,7 +21,7 @@ pub fn Win.beats(self, best: Win?) -> Bool {
   claim result == not is_no_worse(best, self)
 
   other = best else return true
-  (Int(@help), @route.size) < (Int(other.help), other.route.size)
+  (@help.rank(), @route.size) < (other.help.rank(), other.route.size)
 }
 
 // As in "5 exchanges, with hints".
@@ -26,5 +32,10 @@ pub spec fn is_no_worse(kept: Win?, other: Win?) -> Bool {
   theirs = other else return true
   ours = kept else return false
   if ours.help == theirs.help { return ours.route.size <= theirs.route.size }
-  ours.help is :unaided or theirs.help is :nudges
+  is_more_help(theirs.help, than: ours.help)
+}
+
+// This doesn't use `rank`, so that the claims check the ranks too.
+pub spec fn is_more_help(help: Help, than: Help) -> Bool {
+  help != than and (help is :nudges or than is :unaided)
 }
