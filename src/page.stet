@@ -1,27 +1,27 @@
 // A palace's page in the ledger, which has all that the player has done there.
 import ./campaign
 import ./game { Game, Nudge }
+import ./help_record { HelpRecord }
 import ./hint { Hint, is_true }
 import ./hint_search
 import ./ledger { Foul, SavedPage, SavedWin }
 import ./palace { Palace }
 import ./puzzle { Entry, Puzzle, Step, held, is_legal, wins }
-import ./win { Help, Win, is_no_worse }
+import ./win { Win, is_no_worse }
 
 pub type Page {
   pub readonly number: campaign.Number,
   pub readonly title: Text,
   pub readonly story: Text,
   pub readonly game: Game,
-  pub readonly hints: List<Hint> = [],  // These are the ones that have been revealed.
-  pub readonly was_nudged: Bool = false,
-  pub readonly recalled_help: Help? = none,  // Seeing the best win brought this back.
+  pub readonly help_record: HelpRecord = HelpRecord {},
   pub readonly best: Win? = none,
 }
   // Every hint on show is true of the palace that's being played.
-  claim every shown in @hints { is_true(shown, @game.palace.puzzle.book) }
+  claim every shown in @help_record.hints { is_true(shown, @game.palace.puzzle.book) }
   // They're the palace's first hints, so a ledger need only count them.
-  claim @hints.is_empty() or @hints.is_prefix_of(hint_search.hints_for(@game.palace.puzzle))
+  claim @help_record.hints.is_empty()
+    or @help_record.hints.is_prefix_of(hint_search.hints_for(@game.palace.puzzle))
   // The page is of its own number's palace.
   claim @game.palace == campaign.chapter(@number).palace
   claim @title == campaign.chapter(@number).title and @story == campaign.chapter(@number).story
@@ -30,17 +30,13 @@ pub type Page {
   claim if @best is some(best) {
     wins(@game.palace.puzzle, @game.palace.puzzle.start, best.route)
   }
-  claim if @game.is_won() and not @game.history.is_empty() {
-    is_no_worse(@best, Win {
-      route: @game.history,
-      help: help_from(@hints, @was_nudged, @recalled_help),
-    })
-  }
-  claim if @recalled_help is some(recalled) { recalled != :unaided and @best?.help == recalled }
+  claim @game.history.is_empty() or is_no_worse(@best, win_of(@game, @help_record))
+  // Help is only ever recalled from the best win.
+  claim @help_record.recalled is :unaided or @best?.help == @help_record.recalled
 
 pub fn Page.new(number: campaign.Number) -> Page {
-  claim result.number == number and result.game.history.is_empty() and result.hints.is_empty()
-  claim not result.was_nudged and result.recalled_help is none and result.best is none
+  claim result.number == number and result.game.history.is_empty() and result.best is none
+  claim result.help_record == HelpRecord { hints: [], was_nudged: false, recalled: :unaided }
 
   chapter = campaign.chapter(number)
   Page { number, title: chapter.title, story: chapter.story, game: Game(chapter.palace) }
@@ -50,28 +46,26 @@ pub fn Page.new(number: campaign.Number) -> Page {
 pub fn Page.is_blank(self) -> Bool {
   claim if Page.new(@number) returns untouched { result == (self == untouched) }
 
-  @game.history.is_empty() and @hints.is_empty() and not @was_nudged and @best is none
+  @game.history.is_empty() and @help_record.grade() is :unaided and @best is none
 }
-
-fn help_from(hints: [Hint], was_nudged: Bool, recalled: Help?) -> Help {
-  if was_nudged or recalled is some(:nudges) { return :nudges }
-  if not hints.is_empty() or recalled is some(:hints) { :hints } else { :unaided }
-}
-
-// This is the help that a win of this attempt would show.
-pub fn Page.help(self) -> Help { help_from(@hints, @was_nudged, @recalled_help) }
 
 // Returns none unless the attempt stands won.
 pub fn Page.this_win(self) -> Win? {
   claim (result is not none) == @game.is_won()
   claim if result is some(won) {
+    had = @help_record
     won.route == @game.history
-      and (won.help is :nudges) == (@was_nudged or @recalled_help is some(:nudges))
+      and (won.help is :nudges) == (had.was_nudged or had.recalled is :nudges)
       and (won.help is :unaided)
-        == (@hints.is_empty() and not @was_nudged and @recalled_help is none)
+        == (had.hints.is_empty() and not had.was_nudged and had.recalled is :unaided)
   }
 
-  if @game.is_won() { Win { route: @game.history, help: @help() } } else { none }
+  win_of(@game, @help_record)
+}
+
+// This takes a page's parts, since they aren't a valid Page until `best` has counted their win.
+fn win_of(game: Game, help_record: HelpRecord) -> Win? {
+  if game.is_won() { Win { route: game.history, help: help_record.grade() } } else { none }
 }
 
 // Makes an exchange, or fails with the etiquette's Refusal.
@@ -79,9 +73,7 @@ pub fn Page.send(edit self, entry: Entry) {
   require entry < @game.puzzle().book.size, not @game.is_won()
 
   @game.send(entry)
-  if not @game.is_won() { return }
-  won = Win { route: @game.history, help: help_from(@hints, @was_nudged, @recalled_help) }
-  if won.beats(@best) { @best = won }
+  if win_of(@game, @help_record) is some(won) and won.beats(@best) { @best = won }
 }
 
 pub fn Page.undo(edit self) -> Entry? { @game.undo() }
@@ -90,9 +82,7 @@ pub fn Page.restart(edit self) { @game.restart() }
 
 pub fn Page.begin_afresh(edit self) {
   @game.restart()
-  @hints.clear()
-  @was_nudged = false
-  @recalled_help = none
+  @help_record = HelpRecord {}
 }
 
 // Returns the next hint, and how many the palace has in all.
@@ -100,11 +90,11 @@ pub fn Page.reveal_hint(edit self) -> (Hint, Size)? {
   require not @game.is_won()
 
   // No hint is given off the record.
-  claim if result is some((given, _)) { @hints == old @hints + [given] }
+  claim if result is some((given, _)) { @help_record.hints == old @help_record.hints + [given] }
 
   hints = hint_search.hints_for(@game.puzzle())
-  next = try hints.get(@hints.size)
-  @hints.push(next)
+  next = try hints.get(@help_record.hints.size)
+  @help_record.hints.push(next)
   (next, hints.size)
 }
 
@@ -113,10 +103,10 @@ pub fn Page.nudge(edit self) -> Nudge? {
   claim result == @game.nudge()
 
   // No nudge is given off the record, even one that only says to undo.
-  claim result is none or @was_nudged
+  claim result is none or @help_record.was_nudged
 
   nudge = try @game.nudge()
-  @was_nudged = true
+  @help_record.was_nudged = true
   nudge
 }
 
@@ -129,11 +119,11 @@ pub fn Page.recall_best(edit self) -> Win? {
 
   // Copying the win that's shown can't pass for a better one.
   claim if result is some(shown) {
-    is_no_worse(shown, Win { ..shown, help: help_from(@hints, @was_nudged, @recalled_help) })
+    is_no_worse(shown, Win { ..shown, help: @help_record.grade() })
   }
 
   best = try @best
-  if best.help.rank() > @help().rank() { @recalled_help = best.help }
+  if best.help.rank() > @help_record.grade().rank() { @help_record.recalled = best.help }
   best
 }
 
@@ -141,9 +131,9 @@ pub fn Page.saved(self) -> SavedPage {
   SavedPage {
     number: @number,
     sent: numbers_of(@game.history),
-    hints: @hints.size,
-    was_nudged: @was_nudged,
-    recalled_help: @recalled_help,
+    hints: @help_record.hints.size,
+    was_nudged: @help_record.was_nudged,
+    recalled_help: if @help_record.recalled is :unaided { none } else { @help_record.recalled },
     best: @best.map(best => SavedWin { sent: numbers_of(best.route), help: best.help }),
   }
 }
@@ -170,14 +160,15 @@ pub fn Page.restore(saved: SavedPage) -> Page {
     best = Win { route: won.history, help: win.help }
   }
 
-  recalled_help = saved.recalled_help
-  if recalled_help is some(recalled) and (recalled is :unaided or best?.help != recalled) {
+  // A ledger leaves `recalled_help` out if nothing was recalled, and never says "unaided" there.
+  if saved.recalled_help is some(help) and (help is :unaided or best?.help != help) {
     fail Foul.false_recall
   }
 
-  help = help_from(hints, saved.was_nudged, recalled_help)
-  if game.is_won() and Win { route: game.history, help }.beats(best) { fail Foul.lost_win }
-  Page { ..blank, game, hints, was_nudged: saved.was_nudged, recalled_help, best }
+  recalled = saved.recalled_help else :unaided
+  help_record = HelpRecord { hints, was_nudged: saved.was_nudged, recalled }
+  if win_of(game, help_record) is some(won) and won.beats(best) { fail Foul.lost_win }
+  Page { ..blank, game, help_record, best }
 }
 
 fn replay(palace: Palace, sent: [Int]) -> Game {

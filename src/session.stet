@@ -6,6 +6,7 @@ import ./command { Command }
 import ./english { paragraph }
 import ./etiquette { Refusal, is_allowed, is_outcome }
 import ./game { Game }
+import ./help_record { HelpRecord }
 import ./hint_text
 import ./ledger { Forbidden, Ledger }
 import ./letters
@@ -185,11 +186,11 @@ fn Session.moves(self) -> List<Text> {
 }
 
 fn Session.recall_best(edit self) -> List<Text> {
-  had = @page.help()
+  had = @page.help_record.grade()
   best = @page.recall_best() else return ["You haven't won here yet."]
   var lines: List<Text> = ["Your best: {best.summary()}."]
   lines += route_lines("It went", best.route)
-  if @page.help() != had {
+  if @page.help_record.grade() != had {
     lines.push("Having seen it, you count as playing {best.help.words} until you type afresh.")
   }
 
@@ -208,7 +209,9 @@ fn Session.reveal_hint(edit self) -> List<Text> {
   (next, total) = @page.reveal_hint()
     else return ["The Royal Mathematician has no more to tell. Type nudge for the next move."]
 
-  var lines: List<Text> = ["The Royal Mathematician whispers (hint {@page.hints.size} of {total}):"]
+  var lines: List<Text> = [
+    "The Royal Mathematician whispers (hint {@page.help_record.hints.size} of {total}):",
+  ]
   lines + paragraph(hint_text.explanation(next, @page.game.puzzle(), @page.game.hoard()))
 }
 
@@ -283,7 +286,7 @@ fn Session.look(self) -> List<Text> {
   if @page.this_win() is some(won) { return @victory(won) }
 
   var lines = board.draw(@page.game)
-  for shown in @page.hints {
+  for shown in @page.help_record.hints {
     lines += paragraph("Hint: {hint_text.reminder(shown, @page.game.puzzle(), @page.game.hoard())}")
   }
 
@@ -322,6 +325,8 @@ fn verdict(game: Game) -> Text {
 spec fn is_obeyed(order: Command, before: Session, after: Session) -> Bool {
   book = before.page.game.palace.puzzle.book
   history = before.page.game.history
+  had = before.page.help_record
+  is_won = before.page.game.is_won()
   match order {
     :send_number(number) if 1 <= number <= book.size =>
       is_sent_if_allowed(number - 1, before, after)
@@ -335,34 +340,24 @@ spec fn is_obeyed(order: Command, before: Session, after: Session) -> Bool {
     :restart => only_history_differs(before, after) and after.page.game.history.is_empty()
     :afresh => is_same_visit(before, after)
       and after.page.game.history.is_empty()
-      and after.page.hints.is_empty()
-      and not after.page.was_nudged
-      and after.page.recalled_help is none
+      and after.page.help_record == HelpRecord { hints: [], was_nudged: false, recalled: :unaided }
       and after.page.best == before.page.best
-    :hint => after.page.game == before.page.game
-      and is_same_visit(before, after)
-      and after.page.was_nudged == before.page.was_nudged
-      and after.page.recalled_help == before.page.recalled_help
-      and after.page.best == before.page.best
-      and before.page.hints.is_prefix_of(after.page.hints)
-      and after.page.hints.size
-        <= before.page.hints.size + (if before.page.game.is_won() { 0 } else { 1 })
+    :hint => {
+      hints = after.page.help_record.hints
+      only_help_becomes(HelpRecord { ..had, hints }, before, after)
+        and had.hints.is_prefix_of(hints)
+        and hints.size <= had.hints.size + (if is_won { 0 } else { 1 })
+    }
+    :nudge if is_won => only_help_becomes(had, before, after)
+    :nudge => only_help_becomes(HelpRecord { ..had, was_nudged: true }, before, after)
+    :best => {
+      recalled = recalled_by_best(before.page)
+      only_help_becomes(HelpRecord { ..had, recalled }, before, after)
+    }
     :next if before.page.number < Int.max_value() =>
       is_turned_to(before.page.number + 1, before, after)
     :visit(number) if number >= 1 => is_turned_to(number, before, after)
     :next | :visit(_) => after == before
-    :nudge => after.page.game == before.page.game
-      and is_same_visit(before, after)
-      and after.page.hints == before.page.hints
-      and after.page.best == before.page.best
-      and after.page.was_nudged == (before.page.was_nudged or not before.page.game.is_won())
-      and after.page.recalled_help == before.page.recalled_help
-    :best => after.page.game == before.page.game
-      and is_same_visit(before, after)
-      and after.page.hints == before.page.hints
-      and after.page.was_nudged == before.page.was_nudged
-      and after.page.best == before.page.best
-      and after.page.recalled_help == help_recalled_by_best(before.page)
     :moves | :palaces | :look | :help => after == before
     :quit => after == Session { ..before, is_over: true }
   }
@@ -387,11 +382,12 @@ spec fn is_sent_if_allowed(entry: Int, before: Session, after: Session) -> Bool 
 }
 
 // The best win's help is recalled unless as much is already on record.
-spec fn help_recalled_by_best(before: Page) -> Help? {
+spec fn recalled_by_best(before: Page) -> Help {
+  had = before.help_record
   match before.best?.help {
-    some(:nudges) if not before.was_nudged => :nudges
-    some(:hints) if not before.was_nudged and before.hints.is_empty() => :hints
-    else => before.recalled_help
+    some(:nudges) if not had.was_nudged => :nudges
+    some(:hints) if not had.was_nudged and had.hints.is_empty() => :hints
+    else => had.recalled
   }
 }
 
@@ -411,8 +407,16 @@ spec fn tells_of_help(order: Command, before: Page, after: Page, reply: [Text]) 
 
 // This is the help that a win of this attempt would show, by `Page.this_win`'s claim.
 spec fn help_shown(page: Page) -> Help {
-  if page.was_nudged or page.recalled_help is some(:nudges) { return :nudges }
-  if page.hints.is_empty() and page.recalled_help is none { :unaided } else { :hints }
+  had = page.help_record
+  if had.was_nudged or had.recalled is :nudges { return :nudges }
+  if had.hints.is_empty() and had.recalled is :unaided { :unaided } else { :hints }
+}
+
+spec fn only_help_becomes(record: HelpRecord, before: Session, after: Session) -> Bool {
+  is_same_visit(before, after)
+    and after.page.game == before.page.game
+    and after.page.best == before.page.best
+    and after.page.help_record == record
 }
 
 spec fn only_history_differs(before: Session, after: Session) -> Bool {
@@ -420,10 +424,7 @@ spec fn only_history_differs(before: Session, after: Session) -> Bool {
 }
 
 spec fn has_same_help(before: Session, after: Session) -> Bool {
-  is_same_visit(before, after)
-    and after.page.hints == before.page.hints
-    and after.page.was_nudged == before.page.was_nudged
-    and after.page.recalled_help == before.page.recalled_help
+  is_same_visit(before, after) and after.page.help_record == before.page.help_record
 }
 
 // The player is still in the same palace, and no other has changed.
