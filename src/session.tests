@@ -1,3 +1,5 @@
+import ./english
+
 // Plays these lines in a new session, and returns the answer to the last, without its line breaks.
 fn last_answer(lines: [Str]) -> Text {
   var session = Session(), answer = List<Text>()

@@ -80,7 +80,7 @@ spec fn tells_of_help(order: Command, before: Page, after: Page, reply: [Text]) 
   if order is not :best { return not is_raised }
   best = before.best else return not is_raised and reply == ["You haven't won here yet."]
 
-  listing = ["Your best: {best.summary()}."] + route_lines("It went", best.route)
+  listing = ["Your best: {best.summary()}."] + wording.route_lines("It went", best.route)
   kind = if help_shown(after) is :nudges { "nudges" } else { "hints" }
   warning = "Having seen it, you count as playing with {kind} until you type afresh."
   reply == if is_raised { listing + [warning] } else { listing }
