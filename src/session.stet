@@ -1,52 +1,41 @@
 // The conversation with the player: a line comes in, and lines go out.
 part session_spec
 
-import parallel
 import ./campaign
 import ./command { Command }
 import ./etiquette { is_allowed, is_outcome }
 import ./help_record { HelpRecord }
-import ./ledger { Forbidden, Ledger }
+import ./ledger { Ledger }
 import ./page { Page }
 import ./palace_list
 import ./puzzle { Entry, Step }
+import ./shelf { Shelf }
 import ./win { Help, is_more_help, is_no_worse }
 import ./wording
 
 pub type Session {
   page: Page,  // This is the palace that's being played.
-  other_pages: Map<campaign.Number, Page> = Map(),
+  shelf: Shelf,
   pub readonly is_over: Bool = false,
 }
   // A palace has only one page.
-  claim every number, other in @other_pages { other.number == number and number != @page.number }
+  claim not @shelf.pages.has(@page.number)
 
 pub fn Session.new(number: campaign.Number = 1) -> Session {
-  claim result.page == Page(number) and result.other_pages.is_empty() and not result.is_over
+  claim result.page == Page(number) and result.shelf.pages.is_empty() and not result.is_over
 
-  Session { page: Page(number) }
+  Session { page: Page(number), shelf: Shelf() }
 }
 
 // Fails with Forbidden unless play could have left this ledger.
 pub fn Session.resume(ledger: Ledger) -> Session {
-  // Inventing each palace again takes milliseconds, and nearly all of the time.
-  pages = parallel.map(ledger.palaces, saved => {
-    Page.restore(saved) catch foul { fail Forbidden { number: saved.number, foul } }
-  })
-
-  var other_pages = Map<campaign.Number, Page>()
-  for restored in pages {
-    number = restored.number
-    if other_pages.has(number) { fail Forbidden { number, foul: :repeated } }
-    other_pages[number] = restored
-  }
-
-  current = other_pages.swap_remove(ledger.current) else Page(ledger.current)
-  Session { page: current, other_pages }
+  var shelf = Shelf.restore(ledger.palaces)
+  page = shelf.take_out(ledger.current)
+  Session { page, shelf }
 }
 
 pub fn Session.ledger(self) -> Ledger {
-  Ledger { current: @page.number, palaces: @written_pages().map(written => written.saved()) }
+  Ledger { current: @page.number, palaces: @shelf.pages_with(@page).map(page => page.saved()) }
 }
 
 pub fn Session.greeting(self) -> List<Text> { wording.greeting(@page) }
@@ -102,7 +91,7 @@ fn Session.obey(edit self, order: Command) -> List<Text> {
     :nudge => wording.nudged(@page.nudge() else return [wording.no_nudge_after_win])
     :next => @visit(@page.number.checked_add(1) else return [wording.no_more_palaces])
     :visit(number) => @visit(number)
-    :palaces => palace_list.draw(@written_pages())
+    :palaces => palace_list.draw(@shelf.pages_with(@page))
     :look => wording.look(@page)
     :help => [wording.command_list]
     :quit => {
@@ -142,15 +131,6 @@ fn Session.turn_to(edit self, number: campaign.Number) {
   claim is_turned_to(number, old self, self)
 
   if number == @page.number { return }
-  left = replace(edit @page, @other_pages.swap_remove(number) else Page(number))
-  if not left.is_blank() { @other_pages[left.number] = left }
-}
-
-// Returns the pages that aren't blank, by number.
-fn Session.written_pages(self) -> List<read Page> {
-  var pages = List<read Page>()
-  if not @page.is_blank() { pages.push(@page) }
-  for _, other in @other_pages { pages.push(other) }
-  pages.sort_by(written => written.number)
-  pages
+  left = replace(edit @page, @shelf.take_out(number))
+  @shelf.put_back(left)
 }

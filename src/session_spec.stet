@@ -114,7 +114,7 @@ spec fn is_same_visit(before: Session, after: Session) -> Bool {
     and after.page.title == before.page.title
     and after.page.story == before.page.story
     and after.page.game.palace == before.page.game.palace
-    and identical(after.other_pages, before.other_pages)
+    and identical(after.shelf, before.shelf)
     and after.is_over == before.is_over
 }
 
@@ -129,6 +129,6 @@ spec fn is_turned_to(number: Int, before: Session, after: Session) -> Bool {
 
 // Returns none if that palace's page is blank.
 spec fn Session.page_unless_blank(self, number: campaign.Number) -> Page? {
-  found = try if number == @page.number { some(@page) } else { @other_pages.get(number) }
+  found = try if number == @page.number { some(@page) } else { @shelf.pages.get(number) }
   if found.is_blank() { none } else { found }
 }
