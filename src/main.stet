@@ -34,7 +34,7 @@ fn play_with_ledger(path: Path, palace: campaign.Number?) -> u8 {
     var file = LedgerFile.open(path, if_missing: Ledger { current: palace else 1, palaces: [] })
     resumed = Session.resume(Ledger { ..file.ledger, current: palace else file.ledger.current })
     play(resumed, session => {
-      file.save(path, session.ledger()) catch cause { fail NotSaved { cause } }
+      file.save(session.ledger()) catch cause { fail NotSaved { cause } }
     })
   } catch e {
     return io.report(1, match e {
