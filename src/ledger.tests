@@ -1,3 +1,4 @@
+import ./playing { lodge_win, session_after, win_in_18, win_in_20 }
 import ./session { Session }
 
 // This is what the first version with a ledger saved, and every later one has to open it.
@@ -10,11 +11,7 @@ const sample = `{"current":9,"palaces":[`
 fn resumed(saved: Str) -> Session { Session.resume(json.decode_saved<Ledger>(saved)) }
 
 test "a session is saved with every page that isn't blank, and resumes as it was" {
-  var session = Session()
-  for line in "nudge,1,2,3,1,4,afresh,hint,1,next,nudge,next,palace 9,2,h,3,h".split(',') {
-    _ = session.respond(line)
-  }
-
+  session = session_after("nudge,{lodge_win},afresh,hint,1,next,nudge,next,palace 9,2,h,3,h")
   expect json.encode(session.ledger()) == sample
   expect resumed(sample) == session
 }
@@ -33,8 +30,10 @@ fn lodge(sent: List<Int> = [], hints: Size = 0, best: SavedWin? = none) -> Saved
   SavedPage { number: 1, sent, hints, was_nudged: false, recalled_help: none, best }
 }
 
+fn lodge_route() -> List<Int> { lodge_win.split(',').filter_map(line => line.to_int()) }
+
 test "play that the rules forbid is refused, even away from the current palace" {
-  route: List<Int> = [1, 2, 3, 1, 4]
+  route = lodge_route()
   best = SavedWin { sent: route, help: :hints }
   expect foul_in([lodge(route, 1, best)]) is none
 
@@ -51,7 +50,7 @@ test "play that the rules forbid is refused, even away from the current palace" 
 test "recalled help is refused unless the best win had it" {
   help = each(Help.all)
   recalled_help = each(Help.all)
-  won = lodge(best: SavedWin { sent: [1, 2, 3, 1, 4], help })
+  won = lodge(best: SavedWin { sent: lodge_route(), help })
   foul = foul_in([SavedPage { ..won, recalled_help }])
   if recalled_help == help and help != :unaided {
     expect foul is none
@@ -62,7 +61,8 @@ test "recalled help is refused unless the best win had it" {
   expect foul_in([SavedPage { ..lodge(), recalled_help }]) == :false_recall
 }
 
-// The model follows the ticket's words, and learns what happened only from the game's replies.
+// The model repeats README.md's rules for help and best wins, and shares no code with the game on
+// purpose. It learns what happened only from the game's replies.
 type ModelPage {
   sent: List<Text> = [],
   is_won: Bool = false,
@@ -112,9 +112,10 @@ fn ModelPage.marks(self) -> Text {
   marks.join("; ")
 }
 
-table Place | number: campaign.Number | short_win: Str                        | long_win: Str {
-  lodge     | 1                       | "1,2,3,1,4"                           | "1,2,3,1,4"
-  looped    | 11                      | "3,5,6,4,3,7,2,4,6,4,6,4,3,7,3,2,4,3" | "3,5,6,5,7,4,6,2,4,2,3,4,6,4,3,7,3,2,4,3"
+// The lodge can only be won in one way, so just palace 11 tries wins of different lengths.
+table Place | number: campaign.Number | short_win: Str | long_win: Str {
+  lodge     | 1                       | lodge_win      | lodge_win
+  looped    | 11                      | win_in_18      | win_in_20
 }
 
 type Word = undo | restart | afresh | hint | nudge | best

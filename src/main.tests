@@ -7,6 +7,7 @@ import server/scenarios {
   CommandResult, HostProcess, becomes_true, check_all_or_nothing, check_concurrent, main_host,
   read_file, read_file_bytes, remove_file, set_disk_fault, run_command, start_command, write_file,
 }
+import ./playing { lodge_win }
 
 fn with_tool(scene: fn()) { scenarios.run(main, autostart: false, scene) }
 
@@ -81,7 +82,7 @@ test "a killed game loses nothing that it showed" with scenarios {
 test "quitting doesn't clear help" with scenarios {
   with_tool(() => {
     expect played("--ledger book", "5,nudge,restart,quit").contains("Undo 1")
-    output = played("--ledger book", "1,2,3,1,4,afresh,1,2,3,1,4")
+    output = played("--ledger book", "{lodge_win},afresh,{lodge_win}")
     expect output.contains(
       "This win: 5 exchanges, with nudges. Your best: 5 exchanges, with nudges."
     )
@@ -106,21 +107,21 @@ test "the help that best brings back is saved before the win is shown" with scen
   with_tool(() => {
     help = each("hint", "nudge")
     game = started("--ledger book")
-    type_until(game, "{help},1,2,3,1,4,afresh,best", "It went: 1 2 3 1 4.")
+    type_until(game, "{help},{lodge_win},afresh,best", "It went: 1 2 3 1 4.")
     kill(game)
-    expect played("--ledger book", "1,2,3,1,4").contains("This win: 5 exchanges, with {help}s.")
+    expect played("--ledger book", lodge_win).contains("This win: 5 exchanges, with {help}s.")
   })
 }
 
 test "the help that best brings back is saved as recalled_help, and isn't announced again"
     with scenarios {
   with_tool(() => {
-    _ = played("--ledger book", "nudge,1,2,3,1,4,afresh,best")
+    _ = played("--ledger book", "nudge,{lodge_win},afresh,best")
     expect read_file("book")
       == `{"current":1,"palaces":[{"number":1,"sent":[],"hints":0,"was_nudged":false,`
         + `"recalled_help":"nudges","best":{"sent":[1,2,3,1,4],"help":"nudges"}}]}`
 
-    output = played("--ledger book", "best,1,2,3,1,4")
+    output = played("--ledger book", "best,{lodge_win}")
     expect output.contains("\n\nYour best: 5 exchanges, with nudges.\nIt went: 1 2 3 1 4.\n\n")
     expect output.contains("This win: 5 exchanges, with nudges.")
   })
@@ -279,7 +280,7 @@ fn expect_has_changed(game: HostProcess, line: Str) {
 
 test "a backup that's copied over the ledger in use is kept" with scenarios {
   with_tool(() => {
-    _ = played("--ledger backup", "1,2,3,1,4,quit")
+    _ = played("--ledger backup", "{lodge_win},quit")
     game = started("--ledger book")
     type_until(game, "5", "You send a giraffe")
     write_file("book", read_file("backup") else panic("it was just saved"))

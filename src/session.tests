@@ -1,17 +1,8 @@
 import ./english
-
-// Plays these lines in a new session, and returns the answer to the last, without its line breaks.
-fn last_answer(lines: [Str]) -> Text {
-  var session = Session(), answer = List<Text>()
-  for line in lines { answer = session.respond(line) }
-  answer.join(" ")
-}
-
-// The same, for lines that have commas between them, as the ticket's cases do.
-fn answer_to(lines: Str) -> Text { last_answer(lines.split(',').list()) }
+import ./playing { answer_to, folly_win, lodge_win, session_after, win_in_18, win_in_20 }
 
 test "an exchange says what left and what came back" {
-  expect last_answer(["1", "a giraffe and a fountain"])
+  expect answer_to("1,a giraffe and a fountain")
     .starts_with("You send a giraffe and a fountain, and receive three harps.")
 }
 
@@ -25,13 +16,12 @@ test "an exchange's gifts do the same as its number" {
 }
 
 test "the help's example names one exchange of the first palace" {
-  expect last_answer(["help"]).starts_with("1, or send two peacocks ")
-  expect last_answer(["1"]) == last_answer(["send two peacocks"])
+  expect answer_to("help").starts_with("1, or send two peacocks ")
+  expect answer_to("1") == answer_to("send two peacocks")
 }
 
 test "a line that names no exchange leaves the game as it was" {
-  var session = Session()
-  _ = session.respond("1")
+  var session = session_after("1")
   before = copy session.page.game
   _ = session.respond(
     each(
@@ -56,66 +46,66 @@ test "a line that names no exchange leaves the game as it was" {
 
 // The Dower House begins with five teapots, and its book has entries for one and for three.
 test "the teapots aren't one teapot" {
-  expect last_answer(["palace 2", each("send the teapots", "teapots"), "look"])
-    == last_answer(["palace 2", "look"])
-  expect last_answer(["palace 2", "send the teapots"])
+  expect answer_to("palace 2,{each("send the teapots", "teapots")},look")
+    == answer_to("palace 2,look")
+  expect answer_to("palace 2,send the teapots")
     == "The footman won't guess. Give a number, as in two teapots."
 }
 
 // A giraffe and a fountain are exchange 2, and a giraffe alone is exchange 5.
 test "a no before a comma doesn't leave out the gift that follows" {
-  expect last_answer(["1", "no, fountain and giraffe", "look"]) == last_answer(["1", "look"])
+  var session = session_after("1")
+  _ = session.respond("no, fountain and giraffe")
+  expect session == session_after("1")
 }
 
 test "a refusal gives its reason" {
-  expect last_answer(["1", "1"])
-    == "That takes two peacocks, and you have a peacock. Nothing is sent."
-  expect last_answer(["three peacocks"])
+  expect answer_to("1,1") == "That takes two peacocks, and you have a peacock. Nothing is sent."
+  expect answer_to("three peacocks")
     == "The Book has no entry for three peacocks. It simply isn't done."
-  expect last_answer(["257 giraffes"]) == "The Book has no entry for so many giraffes."
-  expect last_answer([each("0", "6", "-1")]) == "The Book's exchanges are numbered 1 to 5."
+  expect answer_to("257 giraffes") == "The Book has no entry for so many giraffes."
+  expect answer_to(each("0", "6", "-1")) == "The Book's exchanges are numbered 1 to 5."
 }
 
 test "a refusal for want of space names the room and its limit" {
-  expect last_answer(["palace 2", "2"])
+  expect answer_to("palace 2,2")
     == "Her reply would make 7 gifts in the pantry, which holds 6. Nothing is sent."
 }
 
 test "a dead end is pointed out, and undo leads out of it" {
-  expect last_answer(["5", "1"]).ends_with("Type undo or restart.")
-  expect last_answer(["5", "1", "nudge"]).ends_with("Undo 2 exchanges.")
-  expect last_answer(["5", "1", "undo", "undo", "look"]) == last_answer(["look"])
-  expect last_answer(["5", "1", "restart", "undo"]) == "There's nothing to undo."
+  expect answer_to("5,1").ends_with("Type undo or restart.")
+  expect answer_to("5,1,nudge").ends_with("Undo 2 exchanges.")
+  expect answer_to("5,1,undo,undo,look") == answer_to("look")
+  expect answer_to("5,1,restart,undo") == "There's nothing to undo."
 }
 
 test "undo names the exchange that it takes back" {
-  expect last_answer(["5", "1", "undo"]).starts_with("Exchange 1 is agreed never")
-  expect last_answer(["5", "1", "undo", "undo"]).starts_with("Exchange 5 is agreed never")
+  expect answer_to("5,1,undo").starts_with("Exchange 1 is agreed never")
+  expect answer_to("5,1,undo,undo").starts_with("Exchange 5 is agreed never")
 }
 
 test "moves lists the exchanges that stand" {
-  expect last_answer(["moves"]) == "Nothing has been sent."
-  expect last_answer(["1", "1", "2", "3", "moves"]) == "So far: 1 2 3."
-  expect last_answer(["1", "2", "undo", "moves"]) == "So far: 1."
+  expect answer_to("moves") == "Nothing has been sent."
+  expect answer_to("1,1,2,3,moves") == "So far: 1 2 3."
+  expect answer_to("1,2,undo,moves") == "So far: 1."
 }
 
 test "a nudge names the next exchange, and how many are left" {
-  expect last_answer(["1", "nudge"])
+  expect answer_to("1,nudge")
     == "The chamberlain coughs: \"Exchange 2, ma'am.\" You can finish in 4."
 }
 
 // Few palaces have a way to win that isn't a shortest one.
 test "a win that took one exchange too many is told the fewest" {
-  lines: List<Str> = ["palace 161"]
-  expect last_answer(lines + "4 5 2 4 3 6 2 5 2 5 3 1 5 2 4 1 4".words().list()).contains(
+  expect answer_to("palace 161,4,5,2,4,3,6,2,5,2,5,3,1,5,2,4,1,4").contains(
     "You won in 17 exchanges. It can be done in 16. "
       + "This win: 17 exchanges, unaided. Your best: 17 exchanges, unaided. Type next"
   )
 }
 
 test "nothing more is sent or hinted after a win" {
-  expect last_answer(["1", "2", "3", "1", "4", "1"]).starts_with("You have what you wanted.")
-  expect last_answer(["1", "2", "3", "1", "4", each("hint", "nudge")]).ends_with("You've won.")
+  expect answer_to("{lodge_win},1").starts_with("You have what you wanted.")
+  expect answer_to("{lodge_win},{each("hint", "nudge")}").ends_with("You've won.")
 }
 
 test "after a win, an exchange that isn't in the book is still refused for that" {
@@ -127,42 +117,40 @@ test "after a win, an exchange that isn't in the book is still refused for that"
 }
 
 test "undo and restart still work after a win" {
-  expect last_answer(["1", "2", "3", "1", "4", "undo", "look"])
-    == last_answer(["1", "2", "3", "1", "look"])
-  expect last_answer(["1", "2", "3", "1", "4", "restart", "look"]) == last_answer(["look"])
+  expect answer_to("{lodge_win},undo,look") == answer_to("1,2,3,1,look")
+  expect answer_to("{lodge_win},restart,look") == answer_to("look")
 }
 
 test "a revealed hint stays on the board, and keeps up with the game" {
-  expect last_answer(["hint"]).contains("never change")
-  expect not last_answer(["look"]).contains("Hint:")
-  expect last_answer(["hint", "look"]).contains("Hint:")
-  expect last_answer(["hint", "1", "2"]).cut_text("Hint:").1
-    != last_answer(["hint", "look"]).cut_text("Hint:").1
-  expect last_answer(["hint", "hint", "hint", "hint"]).contains("no more to tell")
+  expect answer_to("hint").contains("never change")
+  expect not answer_to("look").contains("Hint:")
+  expect answer_to("hint,look").contains("Hint:")
+  expect answer_to("hint,1,2").cut_text("Hint:").1 != answer_to("hint,look").cut_text("Hint:").1
+  expect answer_to("hint,hint,hint,hint").contains("no more to tell")
 }
 
 test "a first visit finds a palace untouched" {
-  expect last_answer(["1", "hint", "next"]) == last_answer(["palace 2"])
-  expect last_answer(["palaces"]).contains("8  The Great Palace")
+  expect answer_to("1,hint,next") == answer_to("palace 2")
+  expect answer_to("palaces").contains("8  The Great Palace")
 }
 
 test "going to a palace by any means resumes it as it was left" {
-  played: List<Str> = ["palace 2", "1", "hint"]
-  travel = each("palace 2", "palace 1,1,next", "next,palace 9,2,hint,palace 2").split(',').list()
+  played = "palace 2,1,hint"
+  travel = each("palace 2", "palace 1,1,next", "next,palace 9,2,hint,palace 2")
   question = each("look", "moves", "hint", "undo")
-  expect last_answer(played + travel + [question]) == last_answer(played + [question])
+  expect answer_to("{played},{travel},{question}") == answer_to("{played},{question}")
 }
 
 test "a palace that was left won is still won, and undo still reaches its start" {
-  lines: List<Str> = ["1", "2", "3", "1", "4", "next", "palace 1"]
-  expect last_answer(lines).contains("You won in 5 exchanges.")
-  expect last_answer(lines + ["u", "u", "u", "u", "u", "look"]) == last_answer(["look"])
+  played = "{lodge_win},next,palace 1"
+  expect answer_to(played).contains("You won in 5 exchanges.")
+  expect answer_to("{played},u,u,u,u,u,look") == answer_to("look")
 }
 
 test "a palace that doesn't exist leaves the game as it was" {
-  expect last_answer(["1", each("palace 0", "palace x", "palace 9223372036854775808"), "look"])
-    == last_answer(["1", "look"])
-  expect last_answer(["palace {Int.max_value()}", "next"]) == "There are, at last, no more palaces."
+  expect answer_to("1,{each("palace 0", "palace x", "palace 9223372036854775808")},look")
+    == answer_to("1,look")
+  expect answer_to("palace {Int.max_value()},next") == "There are, at last, no more palaces."
 }
 
 test "the palaces are numbered from 1" {
@@ -172,18 +160,13 @@ test "the palaces are numbered from 1" {
 }
 
 test "two palaces that are the same puzzle each have their own help and wins" {
-  played = "palace 108,nudge,palace 3,2,4,1,3,2,3,2,5"
+  played = "palace 108,nudge,palace 3,{folly_win}"
   expect answer_to(played).contains("This win: 8 exchanges, unaided.")
   expect answer_to("{played},palace 108,best") == "You haven't won here yet."
 
   list = answer_to("{played},palace 108,best,palaces")
   expect not list.contains("108") and list.ends_with("Palaces won: 1.")
 }
-
-// The lodge is palace 1, and the other two are wins of palace 11.
-const lodge_win = "1,2,3,1,4"
-const win_in_18 = "3,5,6,4,3,7,2,4,6,4,6,4,3,7,3,2,4,3"
-const win_in_20 = "3,5,6,5,7,4,6,2,4,2,3,4,6,4,3,7,3,2,4,3"
 
 // Returns what the last answer says of this win and the best one.
 fn standing(lines: Str) -> Text {
@@ -235,8 +218,7 @@ test "afresh clears help, and keeps the best win" {
 }
 
 test "a long list of moves is wrapped" {
-  var session = Session(11)
-  for line in "3{" 5 2".repeat(20)}".words() { _ = session.respond(line) }
+  var session = session_after("palace 11,3{",5,2".repeat(20)}")
   expect session.respond("moves") == ["So far: 3{" 5 2".repeat(16)} 5", "2 5 2 5 2 5 2."]
 }
 
@@ -294,8 +276,7 @@ test "best lists a longer win that had less help" {
 }
 
 test "a long best win is wrapped" {
-  var session = Session(11)
-  for line in "3{",5,2".repeat(10)}{win_in_18[1..]}".split(',') { _ = session.respond(line) }
+  var session = session_after("palace 11,3{",5,2".repeat(10)}{win_in_18[1..]}")
   expect session.respond("best") == [
     "Your best: 38 exchanges, unaided.",
     "It went: 3{" 5 2".repeat(10)} 5 6 4 3 7 2 4 6 4 6 4 3 7",
@@ -336,8 +317,7 @@ const costs_nudges = "Having seen it, you count as playing with nudges until you
 const costs_hints = "Having seen it, you count as playing with hints until you type afresh."
 
 test "best says that it costs an unaided win, once" {
-  var session = Session()
-  for line in "nudge,{lodge_win},best,afresh,1,2,3,1".split(',') { _ = session.respond(line) }
+  var session = session_after("nudge,{lodge_win},best,afresh,1,2,3,1")
   expect session.respond("best")
     == ["Your best: 5 exchanges, with nudges.", "It went: 1 2 3 1 4.", costs_nudges]
   expect session.respond("best").join(" ") == nudged_best
