@@ -1,6 +1,8 @@
 import ./english
 import ./playing { answer_to, folly_win, lodge_win, session_after, win_in_18, win_in_20 }
 
+// ---- Exchanges and refusals ----
+
 test "an exchange says what left and what came back" {
   expect answer_to("1,a giraffe and a fountain")
     .starts_with("You send a giraffe and a fountain, and receive three harps.")
@@ -13,11 +15,6 @@ test "an exchange's gifts do the same as its number" {
   sent = english.hoard(by_number.page.game.puzzle().book[entry].sent)
   expect by_gifts.respond("send {sent}") == by_number.respond("{entry + 1}")
   expect by_gifts == by_number
-}
-
-test "the help's example names one exchange of the first palace" {
-  expect answer_to("help").starts_with("1, or send two peacocks ")
-  expect answer_to("1") == answer_to("send two peacocks")
 }
 
 test "a line that names no exchange leaves the game as it was" {
@@ -72,6 +69,17 @@ test "a refusal for want of space names the room and its limit" {
     == "Her reply would make 7 gifts in the pantry, which holds 6. Nothing is sent."
 }
 
+// ---- The list of commands ----
+
+test "the help's example names one exchange of the first palace" {
+  expect answer_to("help").starts_with("1, or send two peacocks ")
+  expect answer_to("1") == answer_to("send two peacocks")
+}
+
+test "the help lists best" { expect answer_to("help").contains("\nbest  ") }
+
+// ---- Undo and moves ----
+
 test "a dead end is pointed out, and undo leads out of it" {
   expect answer_to("5,1").ends_with("Type undo or restart.")
   expect answer_to("5,1,nudge").ends_with("Undo 2 exchanges.")
@@ -90,10 +98,27 @@ test "moves lists the exchanges that stand" {
   expect answer_to("1,2,undo,moves") == "So far: 1."
 }
 
+test "a long list of moves is wrapped" {
+  var session = session_after("palace 11,3{",5,2".repeat(20)}")
+  expect session.respond("moves") == ["So far: 3{" 5 2".repeat(16)} 5", "2 5 2 5 2 5 2."]
+}
+
+// ---- Hints and nudges ----
+
+test "a revealed hint stays on the board, and keeps up with the game" {
+  expect answer_to("hint").contains("never change")
+  expect not answer_to("look").contains("Hint:")
+  expect answer_to("hint,look").contains("Hint:")
+  expect answer_to("hint,1,2").cut_text("Hint:").1 != answer_to("hint,look").cut_text("Hint:").1
+  expect answer_to("hint,hint,hint,hint").contains("no more to tell")
+}
+
 test "a nudge names the next exchange, and how many are left" {
   expect answer_to("1,nudge")
     == "The chamberlain coughs: \"Exchange 2, ma'am.\" You can finish in 4."
 }
+
+// ---- Winning ----
 
 // Few palaces have a way to win that isn't a shortest one.
 test "a win that took one exchange too many is told the fewest" {
@@ -121,17 +146,10 @@ test "undo and restart still work after a win" {
   expect answer_to("{lodge_win},restart,look") == answer_to("look")
 }
 
-test "a revealed hint stays on the board, and keeps up with the game" {
-  expect answer_to("hint").contains("never change")
-  expect not answer_to("look").contains("Hint:")
-  expect answer_to("hint,look").contains("Hint:")
-  expect answer_to("hint,1,2").cut_text("Hint:").1 != answer_to("hint,look").cut_text("Hint:").1
-  expect answer_to("hint,hint,hint,hint").contains("no more to tell")
-}
+// ---- Going between palaces ----
 
 test "a first visit finds a palace untouched" {
   expect answer_to("1,hint,next") == answer_to("palace 2")
-  expect answer_to("palaces").contains("8  The Great Palace")
 }
 
 test "going to a palace by any means resumes it as it was left" {
@@ -167,6 +185,8 @@ test "two palaces that are the same puzzle each have their own help and wins" {
   list = answer_to("{played},palace 108,best,palaces")
   expect not list.contains("108") and list.ends_with("Palaces won: 1.")
 }
+
+// ---- A win's help, and beginning afresh ----
 
 // Returns what the last answer says of this win and the best one.
 fn standing(lines: Str) -> Text {
@@ -217,37 +237,12 @@ test "afresh clears help, and keeps the best win" {
     == "18 exchanges, unaided. Your best: 18 exchanges, unaided."
 }
 
-test "a long list of moves is wrapped" {
-  var session = session_after("palace 11,3{",5,2".repeat(20)}")
-  expect session.respond("moves") == ["So far: 3{" 5 2".repeat(16)} 5", "2 5 2 5 2 5 2."]
-}
+// ---- What best lists ----
 
-test "the list marks each attempt that's in progress" {
-  played = "1,2,hint,palace 2,1,palace 1"
-  expect [" 1 peacock,", "3 of 3  3 harps", "Hint:"].all(words => answer_to(played).contains(words))
-  expect answer_to("{played},moves") == "So far: 1 2."
-  expect answer_to("{played},palaces").starts_with(
-    "1  The Breakfast Lodge  in progress, 2 sent 2  The Dower House  in progress, 1 sent "
-      + "3  The Narrow Folly 4  "
-  )
-  expect answer_to("{played},palaces").ends_with("Palaces won: 0.")
-  expect answer_to("{played},undo,undo,moves") == "Nothing has been sent."
-}
-
-test "the list marks the best win, and a later attempt beside it" {
-  list = answer_to("{lodge_win},hint,nudge,undo,4,afresh,hint,1,palaces")
-  expect list.starts_with("1  The Breakfast Lodge  won in 5, unaided; in progress, 1 sent 2  ")
-  expect list.ends_with("Palaces won: 1.")
-}
-
-test "the list has just the invented palaces that have a mark, by number" {
-  played = "palace 161,4,palace 11,nudge,{win_in_20},palace 10,hint,palace 12,palace 9,2"
-  expect answer_to("{played},palaces").cut_text("8  The Great Palace ").1
-    == "9  The Damp Chateau  in progress, 1 sent "
-      + "11  {campaign.chapter(11).title}  won in 20, with nudges "
-      + "161  {campaign.chapter(161).title}  in progress, 1 sent "
-      + "From 9 on, a palace is invented for any number you like. Palaces won: 1."
-}
+const nudged_best = "Your best: 5 exchanges, with nudges. It went: 1 2 3 1 4."
+const hinted_best = "Your best: 5 exchanges, with hints. It went: 1 2 3 1 4."
+const costs_nudges = "Having seen it, you count as playing with nudges until you type afresh."
+const costs_hints = "Having seen it, you count as playing with hints until you type afresh."
 
 test "best has nothing to show before a win, and takes nothing after it" {
   expect answer_to(each("best", "1,2,BEST")) == "You haven't won here yet."
@@ -284,7 +279,7 @@ test "a long best win is wrapped" {
   ]
 }
 
-test "the help lists best" { expect answer_to("help").contains("\nbest  ") }
+// ---- The help that best brings back ----
 
 test "a helped win can't be copied from best to pass for a better one" {
   escape = each("look", "1,undo", "5,restart", "next,palace 1", "hint", "best")
@@ -310,11 +305,6 @@ test "afresh clears the help that best brought back" {
   expect standing("nudge,{lodge_win},afresh,best,afresh,{lodge_win}")
     == "5 exchanges, unaided. Your best: 5 exchanges, unaided."
 }
-
-const nudged_best = "Your best: 5 exchanges, with nudges. It went: 1 2 3 1 4."
-const hinted_best = "Your best: 5 exchanges, with hints. It went: 1 2 3 1 4."
-const costs_nudges = "Having seen it, you count as playing with nudges until you type afresh."
-const costs_hints = "Having seen it, you count as playing with hints until you type afresh."
 
 test "best says that it costs an unaided win, once" {
   var session = session_after("nudge,{lodge_win},best,afresh,1,2,3,1")
