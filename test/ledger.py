@@ -9,7 +9,8 @@ import time
 from concurrent.futures import ThreadPoolExecutor
 from pathlib import Path
 
-PROGRAM = os.environ["PROGRAM"]
+from game import PROGRAM, Game
+
 IS_ROOT = os.geteuid() == 0
 # This prefix runs the game as a player whom permissions bind. Root has to give up some rights.
 BOUND = ["setpriv", "--bounding-set=-dac_override,-fowner,-chown"] if IS_ROOT else []
@@ -36,43 +37,13 @@ def shell(command):
     subprocess.run(command, shell=True, check=True)
 
 
-class Game:
-    def __init__(self, ledger, prefix=()):
-        pipes = {stream: subprocess.PIPE for stream in ["stdin", "stdout", "stderr"]}
-        self.process = subprocess.Popen([*prefix, PROGRAM, "--ledger", ledger], text=True, **pipes)
-        self.say("look")
-
-    def say(self, line):
-        """Returns the answer. A line of nonsense follows, to mark where the answer ends."""
-        self.process.stdin.write(line + "\nnonsense\n")
-        self.process.stdin.flush()
-        answer = ""
-        for printed in self.process.stdout:
-            if printed.startswith("The footman looks blank"):
-                return answer
-            answer += printed
-        raise AssertionError(f"the program ended after {line!r}")
-
-    def end_with(self, lines):
-        """Returns the exit code, the answers to these lines, and standard error."""
-        self.process.stdout.readline()  # A blank line follows the last answer.
-        self.process.stdin.write(lines)
-        self.process.stdin.close()
-        answers, errors = self.process.stdout.read(), self.process.stderr.read()
-        return self.process.wait(), answers, errors
-
-    def kill(self):
-        self.process.kill()
-        self.process.wait()
-
-
 def check_no_file_without_the_option():
     assert run(lines="1\nhint\nnext\n").returncode == 0 and os.listdir() == []
 
 
 def check_rivals_are_refused_during_saves():
     os.symlink("book", "link")
-    game = Game("link")
+    game = Game("--ledger", "link")
     with ThreadPoolExecutor(3) as pool:
         rivals = [pool.submit(run, "--ledger", name, "2") for name in ["book", "link"] * 100]
         while not all(rival.done() for rival in rivals):
@@ -123,7 +94,7 @@ def check_what_others_write_is_kept():
         # This leaves the size and the date as they were.
         ("touch -r live date && cp other live && touch -r date live", "So far: 1."),
     ]:
-        game = Game("live")
+        game = Game("--ledger", "live")
         game.say("5")
         assert os.path.getsize("live") == os.path.getsize("other")
         shell(command)
@@ -137,7 +108,7 @@ def check_what_others_write_is_kept():
 
 
 def check_a_touched_or_deleted_ledger_is_saved():
-    game = Game("touched")
+    game = Game("--ledger", "touched")
     game.say("1")
     shell("touch touched && chmod 600 touched")
     game.say("2")
@@ -147,7 +118,7 @@ def check_a_touched_or_deleted_ledger_is_saved():
 
 
 def check_a_ledger_made_read_only_is_not_saved():
-    game = Game("kept", prefix=BOUND)
+    game = Game("--ledger", "kept", prefix=BOUND)
     game.say("1")
     saved = Path("kept").read_bytes()
     os.chmod("kept", 0o444)
@@ -207,7 +178,7 @@ def check_only_a_symbolic_link_stays_the_same_ledger():
 
 
 def check_200_won_palaces_are_quick():
-    game = Game("large")
+    game = Game("--ledger", "large")
     for number in range(11, 611, 3):  # The long palaces take the longest to invent.
         answer = game.say(f"palace {number}\nhint\nhint\nhint")
         while "You won" not in answer:
@@ -215,7 +186,7 @@ def check_200_won_palaces_are_quick():
     game.kill()
 
     began = time.monotonic()
-    game = Game("large")
+    game = Game("--ledger", "large")
     opened = time.monotonic()
     assert "Palaces won: 200." in game.say("palaces")
     for number in range(11, 71, 3):

@@ -5,12 +5,12 @@ The proofs end where the words begin. So this reads each printed book, applies t
 it, and checks every board, hint, nudge and win against them.
 """
 import functools
-import os
 import random
 import re
 import signal
-import subprocess
 from collections import Counter, deque
+
+from game import Game
 
 NUMBERS = "no one two three four five six seven eight nine ten".split()
 LENGTHS = [range(8, 12), range(11, 16), range(16, 23)]  # Invented palaces take these in turn.
@@ -35,22 +35,14 @@ unheard = {
 }
 
 signal.alarm(300)  # The program has to answer each line before it gets the next.
-program = subprocess.Popen(
-    [os.environ["PROGRAM"]], stdin=subprocess.PIPE, stdout=subprocess.PIPE, text=True
-)
+game = Game()
 
 
-def say(line):
-    """Returns the answer. A line of nonsense follows, to mark where the answer ends."""
-    program.stdin.write(line + "\nnonsense\n")
-    program.stdin.flush()
-    answer = ""
-    for printed in program.stdout:
-        if printed.startswith("The footman looks blank"):
-            unheard.difference_update([words for words in unheard if words in unwrapped(answer)])
-            return answer
-        answer += printed
-    raise AssertionError(f"the program ended after {line!r}")
+def answer_to(line):
+    """Returns the game's answer, and crosses off the rarer things that it says."""
+    answer = game.say(line)
+    unheard.difference_update([words for words in unheard if words in unwrapped(answer)])
+    return answer
 
 
 def unwrapped(text):
@@ -221,7 +213,7 @@ class Hint:
 
 def ask_for_hint(palace, held, hints):
     """Adds the next hint to those revealed, and returns whether the game says that it has more."""
-    number, total, text = read(r".* \(hint (\d+) of (\d+)\): (.*)", say("hint"))
+    number, total, text = read(r".* \(hint (\d+) of (\d+)\): (.*)", answer_to("hint"))
     hints.append(Hint(palace, held, text))
     assert len(hints) == int(number) <= int(total) <= 3, text
     assert len({hint.changer for hint in hints}) == len(hints), text
@@ -247,7 +239,7 @@ def check_board(palace, held, hints, board):
 
 
 def check_nudge(palace, trail):
-    answer = unwrapped(say("nudge"))
+    answer = unwrapped(answer_to("nudge"))
     route = palace.solve(trail[-1])
     if route is None:
         back = int(re.search(r"Undo (\d+)", answer)[1])
@@ -261,7 +253,7 @@ def send(palace, held, entry, rng):
     """Names an exchange by its number or its gifts, and returns the answer once it's checked."""
     sent, reply = palace.book[entry]
     shuffled = rng.sample(list(sent.elements()), sent.total())
-    answer = say(rng.choice([str(entry), "send " + " and ".join(shuffled)]))
+    answer = answer_to(rng.choice([str(entry), "send " + " and ".join(shuffled)]))
     after = palace.moves(held).get(entry)
     if after is not None:
         went, came = read(r"You send (.*?), and receive (.*?)\..*", answer)
@@ -284,7 +276,7 @@ def send(palace, held, entry, rng):
 
 def win(palace, hints, route, rng):
     """Restarts and follows a route to its end. Returns the verdict on it."""
-    held, answer = palace.start, say("restart")
+    held, answer = palace.start, answer_to("restart")
     for entry in route:
         check_board(palace, held, hints, answer)
         answer = send(palace, held, entry, rng)
@@ -302,7 +294,7 @@ def win(palace, hints, route, rng):
 
 def play(number):
     rng = random.Random(number)
-    palace = Palace(say(f"palace {number}"))
+    palace = Palace(answer_to(f"palace {number}"))
     trail, hints, has_more_hints = [palace.start], [], True
     for turn in range(30):
         entry = rng.choice(list(palace.book))
@@ -314,14 +306,14 @@ def play(number):
                 check_board(palace, after, hints, answer)
         if len(trail) > 1 and (after == palace.goal or rng.random() < 0.1):
             trail.pop()
-            check_board(palace, trail[-1], hints, say("undo"))
+            check_board(palace, trail[-1], hints, answer_to("undo"))
 
         if turn in (0, 4, 9):
             has_more_hints = has_more_hints and ask_for_hint(palace, trail[-1], hints)
             check_nudge(palace, trail)
-        check_board(palace, trail[-1], hints, say("look"))
+        check_board(palace, trail[-1], hints, answer_to("look"))
 
-    assert "no more to tell" in say("hint")
+    assert "no more to tell" in answer_to("hint")
 
     route = palace.solve(palace.start)
     assert number < 9 or len(route) in LENGTHS[(number - 9) % 3], (number, route)
@@ -330,10 +322,8 @@ def play(number):
         assert win(palace, hints, detour, rng) == f"It can be done in {len(route)}.", number
 
 
-say("look")  # This reads past the greeting, which has a board of its own.
 for number in [*range(1, 201), 2**63 - 1]:
     play(number)
 
-program.stdin.close()
-assert program.wait() == 0
+assert game.end_with("") == (0, "", "")
 assert not unheard, unheard
