@@ -9,9 +9,9 @@ import ./tales
 
 pub type Number = Int where it >= 1, "must be 1 or more"
 
-pub data Chapter { number: Number, title: Text, story: Text, palace: Palace }
+pub data Chapter { title: Text, story: Text, palace: Palace }
 
-// Invented palaces take these in turn.
+// Invented palaces take these in turn: short, medium and long.
 const recipes = [
   Recipe { exchanges: 5, shortest: 8, longest: 11, traps: 4, squeezes: 2 },
   Recipe { exchanges: 6, shortest: 11, longest: 15, traps: 6, squeezes: 4 },
@@ -42,15 +42,15 @@ pub fn chapter(number: Number) -> Chapter {
 
   tale = tales.all.get(number - 1) else return invent(number)
   palace = Palace(tale.puzzle) catch flaw { panic("palace {number} is flawed: {flaw}") }
-  Chapter { number, title: tale.title, story: tale.story, palace }
+  Chapter { title: tale.title, story: tale.story, palace }
 }
 
 fn invent(number: Number) -> Chapter {
+  invented_before = number - tales.all.size - 1
   var rng = random.new(number)
   Chapter {
-    number,
     title: "The {adjectives[rng.below(adjectives.size)]} {buildings[rng.below(buildings.size)]}",
     story: discoveries[rng.below(discoveries.size)],
-    palace: generator.generate(number, recipes[number % recipes.size]),
+    palace: generator.generate(number, recipes[invented_before % recipes.size]),
   }
 }
