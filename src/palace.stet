@@ -1,13 +1,11 @@
 // A puzzle that's fit to be played. Only this module can make one.
 import ./etiquette { Exchange, fits }
-import ./puzzle { Puzzle, Step, is_dead_end, is_shortest_win, wins }
+import ./puzzle { Puzzle, Step, is_dead_end, is_shortest_win }
 import ./solver
 
 pub type Palace { pub readonly puzzle: Puzzle, pub readonly solution: List<Step> }
-  // Every palace has a solution within its room limits.
-  claim fits(@puzzle.start, @puzzle.limits) and wins(@puzzle, @puzzle.start, @solution)
-  // It can't be done in fewer exchanges than that.
-  claim is_shortest_win(@puzzle, @puzzle.start, @solution)
+  // Every palace has a solution within its room limits, and it can't be done in fewer exchanges.
+  claim fits(@puzzle.start, @puzzle.limits) and is_shortest_win(@puzzle, @puzzle.start, @solution)
   // Etiquette fixes the reply: the same gifts never have two entries in the book.
   claim has_fixed_replies(@puzzle.book)
 
@@ -23,7 +21,6 @@ pub fn Palace.new(puzzle: Puzzle) -> Palace {
   if not has_fixed_replies(puzzle.book) { fail Flaw.ambiguous_book }
   if not puzzle.limits.can_hold(puzzle.start) { fail Flaw.overfull }
   solution = solver.shortest_route(puzzle, puzzle.start) else fail Flaw.unsolvable
-  if not puzzle.is_solved_by(solution) { panic("the solver's route doesn't win") }
   Palace { puzzle, solution }
 }
 

@@ -39,7 +39,8 @@ pub fn Puzzle.gifts(self) -> List<Gift> {
   })
 }
 
-// Replays a route from the start, so that nothing has to trust the search that found it.
+// Replays a route from the start. The search is proved, so only its tests call this. The claim also
+// checks that `wins`, which so many other claims rest on, means what a plain replay does.
 pub fn Puzzle.is_solved_by(self, route: [Step]) -> Bool {
   claim result == (fits(@start, @limits) and wins(self, @start, route))
 
