@@ -31,21 +31,16 @@
 15. A ledger that an earlier version saved still opens, with everything in it.
 
 ## Other rules that a player would notice
-- Every gift takes one place, and each kind belongs in one room, which it may share with other kinds.
-- An exchange that would overflow a room is refused. The gifts that are sent leave before the reply
-  arrives, so their places count as free.
 - The same gifts never have two entries in a book, so naming the gifts names one exchange. They have
   to match an entry exactly, and one line makes at most one exchange.
 - A plural needs its number: "the two peacocks" is two, and "the peacocks" sends nothing.
 - A number counts the gift right after it. A comma or a plus in between, as in "2, peacock", isn't
   understood.
-- Hints are free, apart from counting as help.
 - A hint's quantity is a count with weights, its parity, or its remainder on dividing by 3.
 - A revealed hint stays on the board and follows the game, through undo and restart.
 - The game says when nothing can be sent, which is part of the plain board and isn't help. It only
   tells of other dead ends by a hint or a nudge.
 - After a win, nothing more is sent or hinted, but undo and restart still work.
-- No palace is locked.
 - A palace where I've only had a hint or a nudge has no mark in the list, but keeps that help.
 - A missing ledger is created, and a PALACE on the command line is saved, before the first board.
 - While two hard links still name one ledger, a game on either keeps a game on the other out.
